@@ -1,0 +1,99 @@
+// Stretches of time in whole seconds, and how much of one the dome was closed for.
+import time
+
+// Seconds since 1970 in UTC, within the years 0 to 9999 that a timestamp can name.
+pub type Instant = Int where -62_167_219_200 <= it <= 253_402_300_799
+
+// The seconds from `start` up to, but not including, `end`.
+pub data Span { start: Instant, end: Instant } where start <= end
+
+pub fn Span.seconds(self) -> Size { @end - @start }
+
+pub fn format_instant(instant: Instant) -> Text {
+  moment = Moment.from_seconds(instant)
+  "{time.format(moment).first_bytes("2027-01-06T22:00:00".size)}Z"
+}
+
+// The times when the dome was closed. They may overlap, as when it's both windy and humid.
+pub type ClosedTimes { spans: List<Span> }
+  claim every i in 0..@spans.size {
+    every j in i + 1..@spans.size { @spans[i].start <= @spans[j].start }
+  }
+
+pub spec fn is_inside_any(spans: [Span], second: Int) -> Bool {
+  any span in spans { span.start <= second < span.end }
+}
+
+pub spec fn ClosedTimes.has(self, second: Int) -> Bool { is_inside_any(@spans, second) }
+
+pub spec fn ClosedTimes.count_closed(self, from: Int, to: Int) -> Int {
+  range_list(from, to).count(second => @has(second))
+}
+
+pub fn ClosedTimes.new(closures: [Span]) -> ClosedTimes {
+  claim every second: Int { result.has(second) == is_inside_any(closures, second) }
+
+  ClosedTimes { spans: closures.sorted_by(span => span.start) }
+}
+
+// Counts the seconds of `span` for which the dome was closed.
+pub fn ClosedTimes.seconds_in(self, span: Span) -> Size {
+  claim result == @count_closed(span.start, span.end)
+  claim result <= span.seconds()
+
+  var closed = 0, counted_to: Int = span.start
+  for at, closure in @spans {
+    invariant span.start <= counted_to <= span.end and 0 <= closed <= counted_to - span.start
+    invariant closed == @count_closed(span.start, counted_to)
+
+    // The closures so far have no second left to count.
+    invariant every i in 0..at {
+      max(@spans[i].start, counted_to) >= min(@spans[i].end, span.end)
+    }
+
+    from = max(closure.start, counted_to)
+    to = min(closure.end, span.end)
+    if from < to {
+      proof skips_open_seconds(self, span.start, counted_to, from)
+      proof counts_closed_seconds(self, span.start, from, to)
+      closed += to - from
+      counted_to = to
+    }
+  }
+
+  proof skips_open_seconds(self, span.start, counted_to, span.end)
+  closed
+}
+
+proof fn skips_open_seconds(times: ClosedTimes, start: Int, from: Int, to: Int) {
+  require start <= from <= to
+  require every span in times.spans { max(span.start, from) >= min(span.end, to) }
+  claim times.count_closed(start, to) == times.count_closed(start, from)
+  decreases to - from
+
+  if from < to { skips_open_seconds(times, start, from, to - 1) }
+}
+
+proof fn counts_closed_seconds(times: ClosedTimes, start: Int, from: Int, to: Int) {
+  require start <= from <= to
+  require any span in times.spans { span.start <= from and to <= span.end }
+  claim times.count_closed(start, to) == times.count_closed(start, from) + to - from
+  decreases to - from
+
+  if from < to { counts_closed_seconds(times, start, from, to - 1) }
+}
+
+// Counts the closed seconds that are in any of `spans`, once each.
+pub fn ClosedTimes.seconds_in_any(self, spans: [Span]) -> Size {
+  var closed = 0, counted_to = Int.min_value()
+  for span in spans.sorted_by(span => span.start) {
+    if span.end <= counted_to { continue }
+    closed += @seconds_in(Span { start: max(span.start, counted_to), end: span.end })
+    counted_to = span.end
+  }
+
+  closed
+}
+
+// Counts all of the closed seconds, once each.
+pub fn ClosedTimes.seconds(self) -> Size { @seconds_in_any(@spans) }
