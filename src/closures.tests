@@ -1,0 +1,41 @@
+import ./rows { BadLine }
+
+fn mistake_in(text: Str) -> Text {
+  _ = parse(text) catch e { return "{e.line}: {e.message}" }
+  "none"
+}
+
+test "a clear night has just the header" { expect parse("start,end,reason\n").is_empty() }
+
+test "columns are found by name, and a time may have any offset" {
+  text =
+    "Reason, End ,note,START\r\n wind ,1970-01-01T01:01:00+01:00,x,1970-01-01T00:00:10Z\r\n,,,\r\n"
+  expect parse(text) == [Closure { span: Span { start: 10, end: 60 }, reason: "wind" }]
+}
+
+test "a file without its header isn't taken for a clear night" {
+  expect mistake_in("") == "1: there's no column called start"
+  expect mistake_in("start,end\n") == "1: there's no column called reason"
+}
+
+table Mistake  | row: Str                                         | message: Str {
+  backward     | "2027-01-06T23:00:00Z,2027-01-06T22:00:00Z,wind" | "end is before start"
+  still_closed | "2027-01-06T23:00:00Z,,wind"                     | "end is blank"
+  fraction     | "2027-01-06T22:00:00.5Z,2027-01-06T23:00:00Z,wind" | "start must be in whole seconds"
+  no_offset    | "2027-01-06T22:00:00,2027-01-06T23:00:00Z,wind"  | "start must be a time with its offset, such as 2027-01-06T22:00:00Z"
+  two_lines    | "2027-01-06T22:00:00Z,2027-01-06T23:00:00Z,\"a\nb\"" | "reason has a control character"
+}
+
+test "a mistake is reported with its line" {
+  mistake = each(Mistake.all)
+  expect mistake_in("start,end,reason\n{mistake.row}\n") == "2: {mistake.message}"
+}
+
+test "a row that's cut short is refused" {
+  expect parse("start,end,reason\n2027-01-06T22:00:00Z\n") fails BadLine { line: 2, .. }
+}
+
+test "an offset can't take a time outside the years 0 to 9999" {
+  time = each("0000-01-01T00:00:00+01:00", "9999-12-31T23:59:59-01:00")
+  expect parse("start,end,reason\n{time},{time},wind\n") fails BadLine { line: 2, .. }
+}

@@ -1,0 +1,79 @@
+// Reads the rows of a CSV file by column name, and says on which line a mistake is.
+import csv
+import time
+import ./spans { Instant }
+
+pub data BadLine { line: Int, message: Text }
+
+pub type Row { pub readonly line: Int, cells: Map<Text, Text> }
+
+// Returns the cells in `columns`, without the spaces around them. Other columns are ignored.
+pub fn read(text: Str, columns: [Str]) -> List<Row> {
+  read_csv(text, columns) catch csv.ParseError(e) {
+    fail BadLine { line: e.line, message: "{e.kind.message()}" }
+  }
+}
+
+fn read_csv(text: Str, columns: [Str]) -> List<Row> {
+  var reader = csv.named_reader(text, ',')
+  reader.rename_columns(name => name.trim().lower_ascii())
+  for column in columns {
+    if not reader.names.has(column) {
+      fail BadLine { line: 1, message: "there's no column called {column}" }
+    }
+  }
+
+  var rows = List<Row>()
+  while reader.next() {
+    // A spreadsheet writes an empty row as commas.
+    if reader.row.all(cell => cell.is_blank()) { continue }
+
+    var row = Row { line: reader.line, cells: Map() }
+    for column in columns {
+      cell = reader.get(column) else panic("every row has each column of the header")
+      if cell.trim().char_list().any(c => c.is_unsafe_to_print()) {
+        fail row.mistake("{column} has a control character")
+      }
+
+      row.cells[column] = cell.trim()
+    }
+
+    rows.push(row)
+  }
+
+  rows
+}
+
+pub fn Row.mistake(self, message: Str) -> BadLine { BadLine { line: @line, message } }
+
+pub fn Row.text_or_blank(self, column: Str) -> Text {
+  @cells.get(column) else panic("only the columns that were read are asked for")
+}
+
+pub fn Row.text(self, column: Str) -> Text {
+  cell = @text_or_blank(column)
+  if cell.is_empty() { fail @mistake("{column} is blank") }
+  cell
+}
+
+pub fn Row.seconds(self, column: Str) -> Int {
+  @text(column).to_int() else fail @mistake("{column} must be a whole number of seconds")
+}
+
+pub fn Row.instant(self, column: Str) -> Instant {
+  moment = time.parse(@text(column))
+    else fail @mistake("{column} must be a time with its offset, such as 2027-01-06T22:00:00Z")
+  if Moment.from_seconds(moment.seconds()) != moment {
+    fail @mistake("{column} must be in whole seconds")
+  }
+
+  Instant.of(moment.seconds()) else panic("a timestamp is within the years 0 to 9999")
+}
+
+// Returns the span between the columns start and end.
+pub fn Row.span(self) -> spans.Span {
+  start = @instant("start")
+  end = @instant("end")
+  if end < start { fail @mistake("end is before start") }
+  spans.Span { start, end }
+}
