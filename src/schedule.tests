@@ -1,0 +1,35 @@
+const header = "proposal,investigator,email,instrument,start,end,allocation"
+const block = "2027-01-06T22:00:00Z,2027-01-06T23:00:00Z"
+
+fn mistake_in(text: Str) -> Text {
+  _ = parse(text) catch e { return "{e.line}: {e.message}" }
+  "none"
+}
+
+test "the rows for one proposal are its blocks" {
+  schedule = parse("""
+    {header}
+    P1,Ann,ann@x.org,CAM,{block},3600
+    P2,Bo,bo@x.org,CAM,{block},-5
+    P1,Ann,ANN@x.org,SPEC,{block},3600
+    """)
+  expect schedule.keys() == ["P1", "P2"]
+  expect schedule["P1"].blocks.map(each_block => each_block.instrument) == ["CAM", "SPEC"]
+  expect schedule["P1"].allocation == 3600
+  expect schedule["P2"].allocation == -5
+}
+
+table Mistake      | row: Str                          | message: Str {
+  other_name       | "P1,Bo,ann@x.org,CAM,{block},60"  | "an earlier row gives P1 a different investigator"
+  other_email      | "P1,Ann,bo@x.org,CAM,{block},60"  | "an earlier row gives P1 a different email"
+  other_allocation | "P1,Ann,ann@x.org,CAM,{block},61" | "an earlier row gives P1 a different allocation"
+  no_domain        | "P2,Bo,bo,CAM,{block},60"         | "email must be one address"
+  hours            | "P2,Bo,bo@x.org,CAM,{block},1.5"  | "allocation must be a whole number of seconds"
+  no_id            | ",Bo,bo@x.org,CAM,{block},60"     | "proposal is blank"
+}
+
+test "a mistake is reported with its line" {
+  mistake = each(Mistake.all)
+  text = "{header}\nP1,Ann,ann@x.org,CAM,{block},60\n{mistake.row}\n"
+  expect mistake_in(text) == "3: {mistake.message}"
+}
