@@ -1,0 +1,151 @@
+// Classifies each exposure, and decides who pays for its seconds.
+import maps
+import ./exposures { Exposure, FrameType, Setup }
+import ./shares { Served }
+import ./spans { ClosedTimes }
+
+// An exposure that was taken for a proposal. Each of its seconds is science, or lost to weather.
+pub data Observation { exposure: Exposure, proposal: Text, science: Size, lost: Size }
+
+// A calibration frame, with the seconds that each proposal pays and that the observatory pays.
+pub data Frame { exposure: Exposure, kind: FrameType, shares: Map<Text, Int>, observatory: Size }
+
+pub data Charges { observations: List<Observation>, frames: List<Frame> }
+
+// An exposure that a closure only cut short is still science.
+pub fn Observation.is_lost(self) -> Bool { @science == 0 and @lost > 0 }
+
+// The science seconds that a calibration with this setup serves for this proposal.
+spec fn science_of(observations: [Observation], setup: Setup, proposal: Text) -> Int {
+  observations.sum(seen => if seen.exposure.setup == setup and seen.proposal == proposal {
+    seen.science
+  } else {
+    0
+  })
+}
+
+// The same, for all of the proposals together.
+spec fn all_science_of(observations: [Observation], setup: Setup) -> Int {
+  observations.sum(seen => if seen.exposure.setup == setup { seen.science } else { 0 })
+}
+
+spec fn is_within_a_second(share: Int, duration: Int, part: Int, whole: Int) -> Bool {
+  -whole < share * whole - duration * part < whole
+}
+
+pub fn charge(exposures: [Exposure], closed: ClosedTimes) -> Charges {
+  // Each exposure is listed once, as what it is.
+  claim result.observations.map(seen => seen.exposure)
+    == exposures.filter(exposure => exposure.purpose is :science(_))
+  claim result.frames.map(frame => frame.exposure)
+    == exposures.filter(exposure => exposure.purpose is :calibration(_))
+  claim every seen in result.observations { seen.exposure.purpose == :science(seen.proposal) }
+
+  // Just the seconds that are outside every closure are science.
+  claim every seen in result.observations {
+    seen.lost == closed.count_closed(seen.exposure.span.start, seen.exposure.span.end)
+      and seen.science + seen.lost == seen.exposure.span.seconds()
+  }
+
+  // A frame's charges add up to its duration.
+  claim every frame in result.frames {
+    maps.sum(frame.shares, share => share) + frame.observatory == frame.exposure.span.seconds()
+  }
+
+  // A frame is shared by just the proposals whose science it served.
+  claim every frame in result.frames {
+    every id: Text {
+      frame.shares.has(id) == (science_of(result.observations, frame.exposure.setup, id) > 0)
+    }
+  }
+
+  // Each share is in proportion to that science.
+  claim every frame in result.frames {
+    every id, share in frame.shares {
+      is_within_a_second(
+        share,
+        frame.exposure.span.seconds(),
+        science_of(result.observations, frame.exposure.setup, id),
+        all_science_of(result.observations, frame.exposure.setup),
+      )
+    }
+  }
+
+  // The observatory pays for none of a frame that served any.
+  claim every frame in result.frames { frame.shares.is_empty() or frame.observatory == 0 }
+
+  observations = exposures.filter_map(exposure => observe(exposure, closed))
+  served = science_by_setup(observations)
+  frames = exposures.filter_map(exposure => charge_frame(exposure, served))
+  Charges { observations, frames }
+}
+
+// Returns none for a calibration.
+fn observe(exposure: Exposure, closed: ClosedTimes) -> Observation? {
+  :science(proposal) = exposure.purpose else return none
+  lost = closed.seconds_in(exposure.span)
+  Observation { exposure, proposal, science: exposure.span.seconds() - lost, lost }
+}
+
+fn science_by_setup(observations: [Observation]) -> Map<Setup, Served> {
+  claim every setup: Setup {
+    every id: Text {
+      recorded(result, setup, id) == science_of(observations, setup, id)
+    }
+  }
+
+  claim every setup: Setup {
+    recorded_total(result, setup) == all_science_of(observations, setup)
+  }
+
+  var by_setup = Map<Setup, Served>()
+  for at, seen in observations {
+    invariant every setup: Setup {
+      every id: Text {
+        recorded(by_setup, setup, id) == science_of(observations[..at], setup, id)
+      }
+    }
+
+    invariant every setup: Setup {
+      recorded_total(by_setup, setup) == all_science_of(observations[..at], setup)
+    }
+
+    if seen.science == 0 { continue }
+    edit served = by_setup.get_or_insert(seen.exposure.setup, Map())
+    served[seen.proposal] = (served.get(seen.proposal) else 0) + seen.science
+  }
+
+  by_setup
+}
+
+spec fn recorded(by_setup: Map<Setup, Served>, setup: Setup, proposal: Text) -> Int {
+  served = by_setup.get(setup) else return 0
+  served.get(proposal) else 0
+}
+
+spec fn recorded_total(by_setup: Map<Setup, Served>, setup: Setup) -> Int {
+  served = by_setup.get(setup) else return 0
+  served.values().sum()
+}
+
+// Returns none for science. A frame needs no sky, so it's charged in full even inside a closure.
+fn charge_frame(exposure: Exposure, by_setup: Map<Setup, Served>) -> Frame? {
+  claim if result is some(frame) {
+    every id, share in frame.shares {
+      is_within_a_second(
+        share,
+        exposure.span.seconds(),
+        recorded(by_setup, exposure.setup, id),
+        recorded_total(by_setup, exposure.setup),
+      )
+    }
+  }
+
+  :calibration(kind) = exposure.purpose else return none
+  duration = exposure.span.seconds()
+  if by_setup.get(exposure.setup) is some(served) and not served.is_empty() {
+    Frame { exposure, kind, shares: shares.apportion(duration, served), observatory: 0 }
+  } else {
+    Frame { exposure, kind, shares: Map(), observatory: duration }
+  }
+}
