@@ -1,0 +1,101 @@
+// What the director is told about a night.
+import ./charges { Frame, Observation }
+import ./exposures { Exposure }
+import ./night { Night }
+import ./report { Report, Table }
+import ./spans { format_instant }
+
+pub fn summary(night: Night) -> Report {
+  Map.of_pairs([
+    ("The whole night", night_totals(night)),
+    ("Proposals, in seconds", proposals(night)),
+    ("Dome closures", closures(night)),
+    ("All exposures, in seconds", all_exposures(night)),
+    ("All calibrations, in seconds", all_calibrations(night)),
+  ])
+}
+
+fn night_totals(night: Night) -> Table {
+  totals([
+    ("Science", night.accounts.sum(account => account.science)),
+    ("Calibration charged to proposals", night.accounts.sum(account => account.calibration)),
+    ("Calibration charged to the observatory", night.frames.sum(frame => frame.observatory)),
+    ("Exposure time lost to weather", night.observations.sum(seen => seen.lost)),
+    ("Dome closed", night.closed_seconds),
+  ])
+}
+
+fn proposals(night: Night) -> Table {
+  Table(
+    ["Proposal", "Investigator", "Address", "Science", "Calibration", "Weather", "Remaining"],
+    night.accounts.map(
+      account => (
+        account.id,
+        [
+          account.proposal.investigator,
+          account.proposal.email.key,
+          "{account.science}",
+          "{account.calibration}",
+          "{account.weather}",
+          "{account.remaining()}",
+        ],
+      )
+    ),
+  )
+}
+
+// Closures with the same times share a row, since a row's name has to be its own.
+fn closures(night: Night) -> Table {
+  in_order =
+    night.closures.sorted_by(closure => (closure.span.start, closure.span.end, closure.reason[..]))
+  Table(
+    ["Closed", "Seconds", "Reason"],
+    in_order
+      .group_by(closure => closure.span)
+      .map(
+        (span, same) => (
+          "{format_instant(span.start)} to {format_instant(span.end)}",
+          ["{span.seconds()}", same.map(closure => closure.reason).join(", ")],
+        )
+      ),
+  )
+}
+
+fn all_exposures(night: Night) -> Table {
+  Table(
+    ["Exposure", "Start", "Instrument", "Setup", "Class", "Science", "Lost", "Proposal"],
+    night.observations.map(seen => (seen.exposure.id, observation_cells(seen) + [seen.proposal])),
+  )
+}
+
+fn all_calibrations(night: Night) -> Table {
+  Table(
+    ["Frame", "Start", "Instrument", "Setup", "Type", "Duration", "Charged to"],
+    night.frames.map(frame => (frame.exposure.id, frame_cells(frame) + [payers(frame)])),
+  )
+}
+
+fn payers(frame: Frame) -> Text {
+  if frame.shares.is_empty() { return "the observatory" }
+  frame.shares.keys().sorted().map(id => "{id} ({frame.shares[id]})").join(", ")
+}
+
+fn totals(amounts: [(Text, i128)]) -> Table {
+  Table(
+    ["Time", "Seconds", "H:MM:SS"],
+    amounts.map(((name, seconds)) => (name, ["{seconds}", report.hours_minutes_seconds(seconds)])),
+  )
+}
+
+fn observation_cells(seen: Observation) -> List<Text> {
+  class = if seen.is_lost() { "lost" } else { "science" }
+  exposure_cells(seen.exposure) + [class, "{seen.science}", "{seen.lost}"]
+}
+
+fn frame_cells(frame: Frame) -> List<Text> {
+  exposure_cells(frame.exposure) + [frame.kind.name, "{frame.exposure.span.seconds()}"]
+}
+
+fn exposure_cells(exposure: Exposure) -> List<Text> {
+  [format_instant(exposure.span.start), exposure.setup.instrument, exposure.setup.name]
+}
