@@ -10,6 +10,15 @@ pub fn Email.parse(text: Str) -> Email? {
   Email { address, key: unicode.lower(address.as_str()) }
 }
 
+pub Email is Shown {
+  fn text(self) -> Text { @address.as_str() }
+}
+
+pub Email is FromText {
+  misfit = "must be one e-mail address"
+  fn read(text: Str) -> Email? { Email.parse(text) }
+}
+
 test "two spellings of one mailbox have one key" {
   expect Email.parse("Ann@Example.ORG")?.key == "ann@example.org"
   expect Email.parse("j@müller.de")?.key == Email.parse("j@xn--mller-kva.de")?.key

@@ -1,11 +1,15 @@
-// night-report FOLDER
+// night-report FOLDER --night DATE --director ADDRESS
 //
-// Reads a night's logs, and prints a summary of the night.
+// Reads a night's logs, and prints a summary of the night or the message for each person.
 import cli
 import io
 import system
+import time
 import ./closures
+import ./email { Email }
 import ./exposures
+import ./letters
+import ./message { Message }
 import ./night { Night }
 import ./report
 import ./rows { BadLine }
@@ -15,9 +19,14 @@ import ./tables
 // Reports what each proposal got from a night.
 data Options {
   folder: cli.File,  // holds schedule.csv, exposures.csv and closures.csv
+  night: time.Date,  // the date on which the night began
+  director: Email,   // who gets the summary of the whole night
+  dry_run: Bool,     // print each message, and send nothing
 }
 
-Options is cli.Cli { folder as "FOLDER" }
+Options is cli.Cli {
+  folder as "FOLDER", night as "--night DATE", director as "--director ADDRESS"
+}
 
 // A mistake in what the command was given.
 data BadInput { message: Text }
@@ -36,13 +45,21 @@ fn read_night(folder: Path) -> Night {
   night.settle(proposals, taken, closed)
 }
 
-fn report_error(exit_code: u8, message: Str) -> u8 {
-  io.report(exit_code, "night-report: {system.unquoted_line(message)}")
+fn report_error(exit_code: u8, text: Str) -> u8 {
+  io.report(exit_code, "night-report: {system.unquoted_line(text)}")
 }
 
 fn main() -> u8 {
   options = cli.read<Options>("night-report") catch e { return cli.report(e) }
   settled = read_night(options.folder.path()) catch e { return report_error(2, e.message) }
-  Console.print(report.text(tables.summary(settled)).trim_end())
+  if options.dry_run {
+    for key, letter in letters.address(settled.accounts, options.director) {
+      message = Message { night: options.night, report: letter.report(settled) }
+      Console.print("To: {key}\n{message.text()}")
+    }
+  } else {
+    Console.print(report.text(tables.summary(settled)).trim_end())
+  }
+
   0
 }

@@ -6,6 +6,8 @@ const schedule_csv: [u8] = embed "../example/schedule.csv"
 const exposures_csv: [u8] = embed "../example/exposures.csv"
 const closures_csv: [u8] = embed "../example/closures.csv"
 const summary_text: [u8] = embed "../test/expected/summary.txt"
+const ann_text: [u8] = embed "../test/expected/ann.txt"
+const command = "night --night 2027-01-06 --director dir@example.org"
 
 fn with_night(scene: fn()) {
   scenarios.run(
@@ -32,21 +34,30 @@ fn refusal(message: Str) -> CommandResult {
 
 test "the summary of the example night" with scenarios {
   with_night(() => {
-    expect run_command("night") == CommandResult { stdout: summary_text.utf8_lossy() }
+    expect run_command(command) == CommandResult { stdout: summary_text.utf8_lossy() }
+  })
+}
+
+test "a dry run prints one message for each person" with scenarios {
+  with_night(() => {
+    printed = run_command("{command} --dry-run").stdout
+    expect printed.lines().filter(line => line.starts_with("To: "))
+      == ["To: dir@example.org", "To: ann@example.org", "To: bo@example.org"]
+    expect printed.contains("To: ann@example.org\n{ann_text.utf8_lossy()}\nTo: bo")
   })
 }
 
 test "a mistake in a log is reported with its file and line" with scenarios {
   with_night(() => {
     correct("exposures.csv", "P3", "P9")
-    expect run_command("night") == refusal("exposures.csv, line 8: P9 isn't in the schedule")
+    expect run_command(command) == refusal("exposures.csv, line 8: P9 isn't in the schedule")
   })
 }
 
 test "a missing closure log isn't taken for a clear night" with scenarios {
   with_night(() => {
     remove_file("night/closures.csv")
-    expect run_command("night") == refusal("night/closures.csv: no such file or folder")
+    expect run_command(command) == refusal("night/closures.csv: no such file or folder")
   })
 }
 

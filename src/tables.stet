@@ -1,7 +1,7 @@
-// What the director is told about a night.
+// What the director and the investigators are told about a night.
 import ./charges { Frame, Observation }
 import ./exposures { Exposure }
-import ./night { Night }
+import ./night { Account, Night }
 import ./report { Report, Table }
 import ./spans { format_instant }
 
@@ -78,6 +78,45 @@ fn all_calibrations(night: Night) -> Table {
 fn payers(frame: Frame) -> Text {
   if frame.shares.is_empty() { return "the observatory" }
   frame.shares.keys().sorted().map(id => "{id} ({frame.shares[id]})").join(", ")
+}
+
+// It says nothing of other proposals, so a correction to one only shows here if it moves a share.
+pub fn for_proposal(night: Night, account: Account) -> Report {
+  Map.of_pairs([
+    ("Time for {account.id}", account_totals(account)),
+    ("Exposures for {account.id}, in seconds", own_exposures(night, account.id)),
+    ("Calibrations for {account.id}, in seconds", own_calibrations(night, account.id)),
+  ])
+}
+
+fn account_totals(account: Account) -> Table {
+  totals([
+    ("Allocation before this night", account.proposal.allocation),
+    ("Science", account.science),
+    ("Share of calibrations", account.calibration),
+    ("Total charged", account.charged()),
+    ("Lost to weather, not charged", account.weather),
+    ("Remaining allocation", account.remaining()),
+  ])
+}
+
+fn own_exposures(night: Night, id: Str) -> Table {
+  Table(
+    ["Exposure", "Start", "Instrument", "Setup", "Class", "Science", "Lost"],
+    night.observations
+      .filter(seen => seen.proposal == id)
+      .map(seen => (seen.exposure.id, observation_cells(seen))),
+  )
+}
+
+fn own_calibrations(night: Night, id: Str) -> Table {
+  Table(
+    ["Frame", "Start", "Instrument", "Setup", "Type", "Duration", "Your share"],
+    night.frames.filter_map(frame => {
+      share = try frame.shares.get(id)
+      (frame.exposure.id, frame_cells(frame) + ["{share}"])
+    }),
+  )
 }
 
 fn totals(amounts: [(Text, i128)]) -> Table {

@@ -4,5 +4,5 @@ set -eu
 
 here=$(dirname "$0")
 cp -R "$here/../example" night
-"$PROGRAM" night > out
+"$PROGRAM" night --night 2027-01-06 --director dir@example.org > out
 diff "$here/expected/summary.txt" out
