@@ -1,25 +1,28 @@
 // These tests run the real main on a simulated machine, which has the example night in night/.
 import tasks
-import server/scenarios { CommandResult, read_file, remove_file, run_command, write_file }
+import server/scenarios {
+  CommandResult, read_file, remove_file, run_command, write_file, checkpoint, mail_relay_address,
+  set_peer, Checkpoint,
+}
 
 const schedule_csv: [u8] = embed "../example/schedule.csv"
 const exposures_csv: [u8] = embed "../example/exposures.csv"
 const closures_csv: [u8] = embed "../example/closures.csv"
 const summary_text: [u8] = embed "../test/expected/summary.txt"
 const ann_text: [u8] = embed "../test/expected/ann.txt"
-const command = "night --night 2027-01-06 --director dir@example.org"
+const command = "night --night 2027-01-06 --from night@example.org --director dir@example.org"
+
+fn example_files() -> List<(Str, [u8])> {
+  [
+    ("night/schedule.csv", schedule_csv),
+    ("night/exposures.csv", exposures_csv),
+    ("night/closures.csv", closures_csv),
+  ]
+}
 
 fn with_night(scene: fn()) {
-  scenarios.run(
-    main,
-    autostart: false,
-    files: [
-      ("night/schedule.csv", schedule_csv),
-      ("night/exposures.csv", exposures_csv),
-      ("night/closures.csv", closures_csv),
-    ],
-    scene,
-  )
+  settings: [Str] = ["SMTP={mail_relay_address("smtp")}"]
+  scenarios.run(main, autostart: false, settings: settings, files: example_files(), scene)
 }
 
 fn correct(name: Str, wrong: Str, right: Str) {
@@ -32,18 +35,66 @@ fn refusal(message: Str) -> CommandResult {
   CommandResult { exit_code: 2, stderr: "night-report: {message}\n" }
 }
 
-test "the summary of the example night" with scenarios {
+const everyone: List<Text> = ["dir@example.org", "ann@example.org", "bo@example.org"]
+
+// The text of each mail that the relay has taken for this person.
+fn mail_to(since: Checkpoint, address: Str) -> List<Text> {
+  since.outgoing_calls("MAIL {address}").map(call => call.body.replace("\r\n", "\n"))
+}
+
+// How many mails the director, Ann and Bo have each had.
+fn mail_counts(since: Checkpoint) -> List<Int> {
+  everyone.map(address => mail_to(since, address).size)
+}
+
+test "each person is mailed once, and the summary is printed" with scenarios {
   with_night(() => {
-    expect run_command(command) == CommandResult { stdout: summary_text.utf8_lossy() }
+    since = checkpoint()
+    summary = summary_text.utf8_lossy()
+    expect run_command(command) == CommandResult {
+      stdout: "{summary}\ndir@example.org: sent\nann@example.org: sent\nbo@example.org: sent\n",
+    }
+
+    expect since.outgoing_calls("MAIL").map(call => call.header("subject"))
+      == List.filled(3, "Observing report for the night of 2027-01-06")
+    expect mail_counts(since) == [1, 1, 1]
+    expect mail_to(since, "ann@example.org") == [ann_text.utf8_lossy()]
+    expect mail_to(since, "dir@example.org")[0].ends_with(summary)
   })
+}
+
+test "a relay that's down is reported for each person" with scenarios {
+  with_night(() => {
+    set_peer("smtp", :down)
+    result = run_command(command)
+    expect result.exit_code == 1
+    reason = "the relay isn't accepting mail right now (at connect: connection refused)"
+    expect result.stderr == everyone.map(to => "night-report: {to}: not sent: {reason}\n").join("")
+  })
+}
+
+test "the relay has to be named" with scenarios {
+  scenarios.run(
+    main,
+    autostart: false,
+    settings: [each("SMTP=", "SMTP=log")],
+    files: example_files(),
+    () => {
+      result = run_command(command)
+      expect result.exit_code == 2
+      expect result.stderr.contains("SMTP")
+    },
+  )
 }
 
 test "a dry run prints one message for each person" with scenarios {
   with_night(() => {
+    since = checkpoint()
     printed = run_command("{command} --dry-run").stdout
     expect printed.lines().filter(line => line.starts_with("To: "))
       == ["To: dir@example.org", "To: ann@example.org", "To: bo@example.org"]
     expect printed.contains("To: ann@example.org\n{ann_text.utf8_lossy()}\nTo: bo")
+    expect mail_counts(since) == [0, 0, 0]
   })
 }
 

@@ -1,0 +1,52 @@
+"""A mail relay on the loopback address, for the scripts that run the built program."""
+import email
+import email.policy
+import os
+import socketserver
+import subprocess
+import threading
+
+
+class Session(socketserver.StreamRequestHandler):
+    def reply(self, line):
+        self.wfile.write(line.encode() + b"\r\n")
+
+    def handle(self):
+        self.reply("220 test relay")
+        for line in self.rfile:
+            verb = line[:4].upper()
+            if verb == b"RCPT":
+                recipient = line.decode().split("<")[1].split(">")[0]
+            if verb == b"DATA":
+                self.reply("354 go on")
+                self.receive(recipient)
+            elif verb == b"QUIT":
+                return
+            else:
+                self.reply("250 ok")
+
+    def receive(self, recipient):
+        lines = []
+        for line in self.rfile:
+            if line == b".\r\n":
+                mail = email.message_from_bytes(b"".join(lines), policy=email.policy.default)
+                self.server.mails.append((recipient, mail.get_content().replace("\r\n", "\n")))
+                self.reply("250 queued")
+                return
+            lines.append(line.removeprefix(b"."))
+
+
+class Relay(socketserver.TCPServer):
+    def __init__(self):
+        super().__init__(("127.0.0.1", 0), Session)
+        threading.Thread(target=self.serve_forever, daemon=True).start()
+
+    def run(self, folder, *options):
+        """Runs the program, and returns its result and the (recipient, text) of each new mail."""
+        self.mails = []
+        result = subprocess.run(
+            [os.environ["PROGRAM"], folder, "--night", "2027-01-06", "--no-tls", *options,
+             "--from", "night@example.org", "--director", "dir@example.org"],
+            env={**os.environ, "SMTP": f"127.0.0.1:{self.server_address[1]}"},
+            capture_output=True, text=True, timeout=300)
+        return result, self.mails
