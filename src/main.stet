@@ -7,10 +7,10 @@ import time
 import ./closures
 import ./email { Email }
 import ./exposures
-import ./letters
-import ./message { Message }
+import ./history { Sent }
 import ./night { Night }
 import ./outbox { Outbox }
+import ./plan
 import ./report
 import ./rows { BadLine }
 import ./schedule
@@ -51,39 +51,68 @@ fn read_night(folder: Path) -> Night {
   night.settle(proposals, taken, closed)
 }
 
+fn read_history(folder: Path, date: time.Date) -> Map<Text, Sent> {
+  records = history.load(folder) catch e {
+    fail BadInput {
+      message: match e {
+        io.Error(reason) => "{reason.unquoted()}"
+        history.Damaged(file) => "sent/{file.name} is damaged: {file.reason}"
+      },
+    }
+  }
+
+  // Either the date is mistyped, or the folder was copied from another night's.
+  for _, sent in records {
+    if sent.message.night != date {
+      fail BadInput { message: "sent/ records the night of {sent.message.night}, and not {date}" }
+    }
+  }
+
+  records
+}
+
+fn plan_deliveries(options: Options, settled: Night) -> List<plan.Delivery> {
+  records = read_history(options.folder.path(), options.night)
+  plan.deliveries(options.night, settled, options.director, records)
+}
+
 fn preview(options: Options) {
-  settled = read_night(options.folder.path())
-  for key, letter in letters.address(settled.accounts, options.director) {
-    message = Message { night: options.night, report: letter.report(settled) }
-    Console.print("To: {key}\n{message.text()}")
+  for delivery in plan_deliveries(options, read_night(options.folder.path())) {
+    key = delivery.letter.to.key
+    match delivery.step {
+      :send(message) => Console.print("To: {key}\n{message.text()}")
+      :up_to_date => Console.print("{key}: already sent, and nothing has changed")
+      :in_doubt => Console.print("{key}: may have been sent, and nothing has changed")
+    }
   }
 }
 
 // Returns true if the relay has taken everyone's message.
 fn send_reports(options: Options) -> Bool {
-  settled = read_night(options.folder.path())
-  var outgoing = Outbox(options.from, not options.no_tls) catch e {
+  folder = options.folder.path()
+
+  // The logs are read under the lock too, so that a run with old ones can't undo a correction.
+  _lock = io.lock("{folder}/") catch e { fail BadInput { message: "{e.unquoted()}" } }
+  settled = read_night(folder)
+  deliveries = plan_deliveries(options, settled)
+  var outgoing = Outbox(folder, options.from, not options.no_tls) catch e {
     fail BadInput { message: "{e}" }
   }
 
-  outcomes = letters.address(settled.accounts, options.director).map((key, letter) => {
-    (
-      key,
-      outgoing.deliver(letter, Message { night: options.night, report: letter.report(settled) }),
-    )
-  })
+  outcomes = deliveries.map(delivery => (delivery.letter.to.key, outgoing.deliver(delivery)))
 
   // Nothing is printed sooner, so that a closed pipe can't stop the mail halfway.
   Console.print(report.text(tables.summary(settled)))
   for (key, outcome) in outcomes {
     match outcome {
       :sent => Console.print("{key}: sent")
+      :up_to_date => Console.print("{key}: already sent, and nothing has changed")
       :not_sent(reason) => warn("{key}: not sent: {reason}")
-      :unconfirmed => warn("{key}: the relay didn't confirm the message")
+      :unconfirmed(reason) => warn("{key}: may have been sent: {reason}")
     }
   }
 
-  outcomes.all(((_, outcome)) => outcome is :sent)
+  outcomes.all(((_, outcome)) => outcome is :sent | :up_to_date)
 }
 
 fn warn(text: Str) { io.print_error("night-report: {text}") }

@@ -2,7 +2,7 @@
 import tasks
 import server/scenarios {
   CommandResult, read_file, remove_file, run_command, write_file, checkpoint, mail_relay_address,
-  set_peer, Checkpoint,
+  set_peer, Checkpoint, PeerResponse,
 }
 
 const schedule_csv: [u8] = embed "../example/schedule.csv"
@@ -70,6 +70,73 @@ test "a relay that's down is reported for each person" with scenarios {
     expect result.exit_code == 1
     reason = "the relay isn't accepting mail right now (at connect: connection refused)"
     expect result.stderr == everyone.map(to => "night-report: {to}: not sent: {reason}\n").join("")
+  })
+}
+
+test "a rerun mails nobody again, even with the log in another order" with scenarios {
+  with_night(() => {
+    expect run_command(command).exit_code == 0
+    since = checkpoint()
+    lines = exposures_csv.utf8_lossy().lines().map(line => "{line}\n")
+    write_file("night/exposures.csv", lines[0] + lines[1..].reversed().join(""))
+    result = run_command(command)
+    expect result.exit_code == 0
+    expect result.stdout.count("already sent, and nothing has changed") == 3
+    expect mail_counts(since) == [0, 0, 0]
+  })
+}
+
+test "a rerun sends what the relay didn't take" with scenarios {
+  with_night(() => {
+    set_peer("smtp", each(PeerResponse.down, PeerResponse.status(451), PeerResponse.status(550)))
+    expect run_command(command).exit_code == 1
+    set_peer("smtp", :ok)
+    since = checkpoint()
+    expect run_command(command).exit_code == 0
+    expect mail_counts(since) == [1, 1, 1]
+    expect mail_to(since, "ann@example.org") == [ann_text.utf8_lossy()]
+  })
+}
+
+test "two runs at once mail each person once" with scenarios {
+  with_night(() => {
+    since = checkpoint()
+    results = simulate(only: [], () => tasks.map_index(2, _ => run_command(command)))
+    expect results.all(result => result.exit_code == 0)
+    expect mail_counts(since) == [1, 1, 1]
+  })
+}
+
+test "whatever fails, nobody is mailed twice, or missed without a warning" with scenarios {
+  with_night(() => {
+    since = checkpoint()
+    _ = simulate(() => run_command(command))
+    rerun = run_command(command)
+    for address in everyone {
+      count = mail_to(since, address).size
+      expect count == 1 or (count == 0 and rerun.stderr.contains("{address}: may have been sent"))
+    }
+
+    expect rerun.exit_code == if rerun.stderr.is_empty() { 0 } else { 1 }
+  })
+}
+
+test "a folder that was reported as one night can't be reported as another" with scenarios {
+  with_night(() => {
+    expect run_command(command).exit_code == 0
+    expect run_command(command.replace("01-06", "01-07"))
+      == refusal("sent/ records the night of 2027-01-06, and not 2027-01-07")
+  })
+}
+
+test "a damaged record stops the run before any mail" with scenarios {
+  with_night(() => {
+    since = checkpoint()
+    write_file("night/sent/x.json", "\{")
+    result = run_command(command)
+    expect result.exit_code == 2
+    expect result.stderr.starts_with("night-report: sent/x.json is damaged: ")
+    expect mail_counts(since) == [0, 0, 0]
   })
 }
 

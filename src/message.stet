@@ -2,8 +2,12 @@
 import time
 import ./report { Report }
 
-pub data Message { night: time.Date, report: Report }
+// A person's first message about a night is version 1, and each correction is one more.
+pub data Message { night: time.Date, version: Int, report: Report }
 
-pub fn Message.subject(self) -> Text { "Observing report for the night of {@night}" }
+pub fn Message.subject(self) -> Text {
+  if @version == 1 { return "Observing report for the night of {@night}" }
+  "Corrected observing report for the night of {@night} (version {@version})"
+}
 
 pub fn Message.text(self) -> Text { "{@subject()}\n\n{report.text(@report)}" }

@@ -1,23 +1,26 @@
-// Hands messages to the mail relay.
+// Hands messages to the mail relay, and records them so that none goes twice.
 import error
 import settings
 import smtp
 import server/mail
 import ./email { Email }
+import ./history { Sent }
 import ./letters { Letter }
 import ./message { Message }
+import ./plan { Delivery }
 
-pub type Outcome = sent | not_sent(reason: Text) | unconfirmed
+pub type Outcome = sent | up_to_date | not_sent(reason: Text) | unconfirmed(reason: Text)
 
 pub unique type Outbox {
   relay: mail.Relay,
   sender: Email,
+  folder: Path,
   // Once the relay itself is at fault, more tries would only wait, or get the login locked.
   relay_fault: Text? = none,
 }
 
 // Uses the relay that SMTP names, with the login in SMTP_LOGIN if there is one.
-pub fn Outbox.new(sender: Email, use_tls: Bool) -> Outbox {
+pub fn Outbox.new(folder: Path, sender: Email, use_tls: Bool) -> Outbox {
   // The library would print each message and call it sent.
   if settings.text("SMTP") is some(setting) and setting.trim() == "log" {
     fail error.other("SMTP must be HOST:PORT. To see the messages, use --dry-run")
@@ -25,19 +28,51 @@ pub fn Outbox.new(sender: Email, use_tls: Bool) -> Outbox {
 
   var relay = if use_tls { mail.relay("SMTP") } else { mail.relay_plain("SMTP") }
   if settings.has("SMTP_LOGIN") { relay = relay.with_login_from_env("SMTP_LOGIN") }
-  Outbox { relay, sender }
+  Outbox { relay, sender, folder }
 }
 
-pub fn Outbox.deliver(edit self, letter: Letter, message: Message) -> Outcome {
+pub fn Outbox.deliver(edit self, delivery: Delivery) -> Outcome {
+  match delivery.step {
+    :up_to_date => :up_to_date
+    :in_doubt => :unconfirmed("an earlier run has no record of the relay's answer")
+    :send(message) => @send(delivery.letter, message, delivery.earlier)
+  }
+}
+
+fn Outbox.send(edit self, letter: Letter, message: Message, earlier: Sent?) -> Outcome {
   if @relay_fault is some(reason) { return :not_sent(reason) }
 
-  match mail.try_send_smtp(@relay, "", @mail_for(letter, message)) {
-    :done(_) => :sent
-    :outcome_unknown(_) => :unconfirmed
-    :retry(e) | :give_up(e, _) => :not_sent("{e}")
-    :busy(e) => {
-      @relay_fault = "{e}"
-      :not_sent("{e}")
+  record = Sent { to: letter.to, message, is_confirmed: false }
+  var is_marked = false, disk_fault: Text? = none
+  verdict = mail.try_send_smtp_if(@relay, "", @mail_for(letter, message), confirm: () => {
+    is_marked = true  // Even a save that fails may have replaced the file.
+    history.save(@folder, record) catch e {
+      disk_fault = "{e.unquoted()}"
+      return false
+    }
+
+    true
+  })
+
+  if verdict is :busy(e) { @relay_fault = "{e}" }
+  match verdict {
+    :done(_) => {
+      history.save(@folder, Sent { ..record, is_confirmed: true }) catch e {
+        return :unconfirmed("the relay took it, but that wasn't recorded: {e.unquoted()}")
+      }
+
+      :sent
+    }
+    :outcome_unknown(e) => :unconfirmed("{e}")
+    :retry(refusal) | :busy(refusal) | :give_up(refusal, _) => {
+      reason = disk_fault else "{refusal}"
+      if is_marked {
+        history.restore(@folder, letter.to, earlier) catch e {
+          return :not_sent("{reason}, and a rerun may take it for unconfirmed: {e.unquoted()}")
+        }
+      }
+
+      :not_sent(reason)
     }
   }
 }

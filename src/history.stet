@@ -1,0 +1,49 @@
+// The last message that each person was sent about a night, kept in the night's folder.
+import codec
+import io
+import json { Json }
+import sha256
+import ./email { Email }
+import ./message { Message }
+
+// A message is saved as unconfirmed just before the relay can take it, so that whatever happens
+// next, a later run knows that it may have gone.
+pub data Sent { to: Email, message: Message, is_confirmed: Bool }
+
+pub Sent is Json { is_saved = true }
+
+pub data Damaged { name: Text, reason: Text }
+
+// Returns the records by their addresses' keys.
+pub fn load(folder: Path) -> Map<Text, Sent> {
+  names = io.list_names("{folder}/sent") catch io.Error { reason: :missing, .. } { return Map() }
+  var records = Map<Text, Sent>()
+  for name in names {
+    if not name.ends_with(".json") { continue }
+    sent = json.decode_saved<Sent>(io.read("{folder}/sent/{name}")) catch json.Error(e) {
+      fail Damaged { name, reason: "{e}" }
+    }
+
+    if name != file_name(sent.to) { fail Damaged { name, reason: "it has been renamed" } }
+    records[sent.to.key] = sent
+  }
+
+  records
+}
+
+pub fn save(folder: Path, sent: Sent) {
+  io.make_folders("{folder}/sent")
+  io.save("{folder}/sent/{file_name(sent.to)}", json.encode(sent))
+}
+
+// Puts back the record from before a message that's known not to have gone.
+pub fn restore(folder: Path, to: Email, earlier: Sent?) {
+  if earlier is some(sent) {
+    save(folder, sent)
+  } else {
+    io.remove("{folder}/sent/{file_name(to)}")
+  }
+}
+
+// An address may have a slash, or be too long for a file's name.
+fn file_name(to: Email) -> Text { "{codec.hex(sha256.sha256(to.key))}.json" }
