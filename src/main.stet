@@ -99,20 +99,27 @@ fn send_reports(options: Options) -> Bool {
     fail BadInput { message: "{e}" }
   }
 
-  outcomes = deliveries.map(delivery => (delivery.letter.to.key, outgoing.deliver(delivery)))
+  outcomes = deliveries.map(delivery => outgoing.deliver(delivery))
 
   // Nothing is printed sooner, so that a closed pipe can't stop the mail halfway.
   Console.print(report.text(tables.summary(settled)))
-  for (key, outcome) in outcomes {
-    match outcome {
-      :sent => Console.print("{key}: sent")
-      :up_to_date => Console.print("{key}: already sent, and nothing has changed")
-      :not_sent(reason) => warn("{key}: not sent: {reason}")
-      :unconfirmed(reason) => warn("{key}: may have been sent: {reason}")
-    }
+  for at, delivery in deliveries { print_outcome(delivery, outcomes[at]) }
+
+  outcomes.all(outcome => outcome is :sent | :up_to_date)
+}
+
+fn print_outcome(delivery: plan.Delivery, outcome: outbox.Outcome) {
+  key = delivery.letter.to.key
+  match outcome {
+    :sent => Console.print("{key}: sent")
+    :up_to_date => Console.print("{key}: already sent, and nothing has changed")
+    :not_sent(reason) => warn("{key}: not sent: {reason}")
+    :unconfirmed(reason) => warn("{key}: may have been sent: {reason}")
   }
 
-  outcomes.all(((_, outcome)) => outcome is :sent | :up_to_date)
+  if delivery.step is :send(message) and message.version > 1 {
+    Console.print("  What changed for {key}:\n{message.change_list().trim_end()}")
+  }
 }
 
 fn warn(text: Str) { io.print_error("night-report: {text}") }

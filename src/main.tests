@@ -86,6 +86,52 @@ test "a rerun mails nobody again, even with the log in another order" with scena
   })
 }
 
+test "a correction goes to just the people it affects, and says what changed" with scenarios {
+  with_night(() => {
+    expect run_command(command).exit_code == 0
+    since = checkpoint()
+    correct("exposures.csv", "60,arc", "50,arc")
+    result = run_command(command)
+    expect result.exit_code == 0
+    expect mail_counts(since) == [1, 1, 0]
+
+    expect mail_to(since, "ann@example.org")[0].starts_with("""
+      Corrected observing report for the night of 2027-01-06 (version 2)
+
+      What changed since version 1:
+        - Time for P3: Share of calibrations: Seconds was 60, now 50; H:MM:SS was 0:01:00, now 0:00:50
+        - Time for P3: Total charged: Seconds was 1860, now 1850; H:MM:SS was 0:31:00, now 0:30:50
+        - Time for P3: Remaining allocation: Seconds was -60, now -50; H:MM:SS was -0:01:00, now -0:00:50
+        - Calibrations for P3, in seconds: e6: Duration was 60, now 50; Your share was 60, now 50
+
+      Time for P1
+      """)
+
+    change = "- Proposals, in seconds: P3: Calibration was 60, now 50; Remaining was -60, now -50\n"
+    expect mail_to(since, "dir@example.org")[0].contains(change)
+    expect result.stdout.contains(change)
+  })
+}
+
+test "a correction to one proposal reaches another whose share it moves" with scenarios {
+  with_night(() => {
+    expect run_command(command).exit_code == 0
+    since = checkpoint()
+    correct("closures.csv", "2027-01-06T23:30:00Z", "2027-01-06T23:50:00Z")
+    expect run_command(command).exit_code == 0
+    expect mail_to(since, "ann@example.org")[0].contains("e1: Your share was 67, now 50\n")
+    expect mail_to(since, "bo@example.org")[0].contains("e5: Class was lost, now science;")
+  })
+}
+
+test "whatever fails, a correction isn't mailed twice, or missed without a warning" with scenarios {
+  with_night(() => {
+    expect run_command(command).exit_code == 0
+    correct("exposures.csv", "100,flat", "90,flat")
+    expect_one_mail_despite_faults()
+  })
+}
+
 test "a rerun sends what the relay didn't take" with scenarios {
   with_night(() => {
     set_peer("smtp", each(PeerResponse.down, PeerResponse.status(451), PeerResponse.status(550)))
@@ -107,18 +153,21 @@ test "two runs at once mail each person once" with scenarios {
   })
 }
 
-test "whatever fails, nobody is mailed twice, or missed without a warning" with scenarios {
-  with_night(() => {
-    since = checkpoint()
-    _ = simulate(() => run_command(command))
-    rerun = run_command(command)
-    for address in everyone {
-      count = mail_to(since, address).size
-      expect count == 1 or (count == 0 and rerun.stderr.contains("{address}: may have been sent"))
-    }
+// Runs the command with kills, power cuts and a failing disk and network, and then once more.
+fn expect_one_mail_despite_faults() {
+  since = checkpoint()
+  _ = simulate(() => run_command(command))
+  rerun = run_command(command)
+  for address in everyone {
+    count = mail_to(since, address).size
+    expect count == 1 or (count == 0 and rerun.stderr.contains("{address}: may have been sent"))
+  }
 
-    expect rerun.exit_code == if rerun.stderr.is_empty() { 0 } else { 1 }
-  })
+  expect rerun.exit_code == if rerun.stderr.is_empty() { 0 } else { 1 }
+}
+
+test "whatever fails, nobody is mailed twice, or missed without a warning" with scenarios {
+  with_night(expect_one_mail_despite_faults)
 }
 
 test "a folder that was reported as one night can't be reported as another" with scenarios {

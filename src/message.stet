@@ -3,11 +3,21 @@ import time
 import ./report { Report }
 
 // A person's first message about a night is version 1, and each correction is one more.
-pub data Message { night: time.Date, version: Int, report: Report }
+pub data Message { night: time.Date, version: Int, changes: List<Text> = [], report: Report }
 
 pub fn Message.subject(self) -> Text {
   if @version == 1 { return "Observing report for the night of {@night}" }
   "Corrected observing report for the night of {@night} (version {@version})"
 }
 
-pub fn Message.text(self) -> Text { "{@subject()}\n\n{report.text(@report)}" }
+// A correction has the whole report too, since its reader may never have had the version before.
+pub fn Message.text(self) -> Text {
+  var text = "{@subject()}\n\n"
+  if @version > 1 {
+    text.add("What changed since version {@version - 1}:\n{@change_list()}\n")
+  }
+
+  text + report.text(@report)
+}
+
+pub fn Message.change_list(self) -> Text { @changes.map(change => "  - {change}\n").join("") }

@@ -1,5 +1,6 @@
 // Decides what a run owes each person, given what they've been sent already.
 import time
+import ./changes
 import ./email { Email }
 import ./history { Sent }
 import ./letters { Letter }
@@ -34,7 +35,8 @@ fn next_step(earlier: Sent?, night: time.Date, report: Report) -> Step {
 
   last = earlier else return :send(Message { night, version: 1, report })
   if last.message.report != report {
-    return :send(Message { night, version: last.message.version + 1, report })
+    changed = changes.between(last.message.report, report)
+    return :send(Message { night, version: last.message.version + 1, changes: changed, report })
   }
 
   if last.is_confirmed { :up_to_date } else { :in_doubt }
