@@ -124,6 +124,25 @@ test "a correction to one proposal reaches another whose share it moves" with sc
   })
 }
 
+test "someone who was mailed by mistake is told so, once" with scenarios {
+  with_night(() => {
+    expect run_command(command).exit_code == 0
+    since = checkpoint()
+    correct("schedule.csv", "bo@example.org", "lindqvist@example.org")
+    for _ in 0..2 { expect run_command(command).exit_code == 0 }
+
+    expect mail_counts(since) == [1, 0, 1]
+    expect mail_to(since, "bo@example.org")[0] == """
+      Corrected observing report for the night of 2027-01-06 (version 2)
+
+      Your earlier report is withdrawn. As corrected, this night has nothing for you.
+
+      """
+    expect mail_to(since, "lindqvist@example.org").map(text => text.starts_with("Observing report"))
+      == [true]
+  })
+}
+
 test "whatever fails, a correction isn't mailed twice, or missed without a warning" with scenarios {
   with_night(() => {
     expect run_command(command).exit_code == 0

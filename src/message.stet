@@ -13,6 +13,10 @@ pub fn Message.subject(self) -> Text {
 // A correction has the whole report too, since its reader may never have had the version before.
 pub fn Message.text(self) -> Text {
   var text = "{@subject()}\n\n"
+  if @report.is_empty() {
+    return "{text}Your earlier report is withdrawn. As corrected, this night has nothing for you.\n"
+  }
+
   if @version > 1 {
     text.add("What changed since version {@version - 1}:\n{@change_list()}\n")
   }

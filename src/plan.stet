@@ -19,10 +19,49 @@ pub fn deliveries(
   director: Email,
   sent: Map<Text, Sent>,
 ) -> List<Delivery> {
-  letters.address(night.accounts, director).map((key, letter) => {
-    earlier: Sent? = copy sent.get(key)
+  // Everyone who is in this night, or was told that they were, has exactly one delivery.
+  claim result.all_distinct(delivery => delivery.letter.to.key)
+  claim every account in night.accounts {
+    any delivery in result {
+      delivery.letter.to.key == account.proposal.email.key
+        and delivery.letter.proposals.has(account.id)
+    }
+  }
+
+  claim every _, record in sent {
+    any delivery in result { delivery.letter.to.key == record.to.key }
+  }
+
+  recipients(night, director, sent).map(letter => {
+    earlier: Sent? = copy sent.get(letter.to.key)
     Delivery { letter, earlier, step: next_step(earlier, date, letter.report(night)) }
   })
+}
+
+// Someone whom a correction has taken out of the night gets an empty letter, to withdraw theirs.
+fn recipients(night: Night, director: Email, sent: Map<Text, Sent>) -> List<Letter> {
+  claim result.all_distinct(letter => letter.to.key)
+  claim every account in night.accounts {
+    any letter in result {
+      letter.to.key == account.proposal.email.key and letter.proposals.has(account.id)
+    }
+  }
+
+  claim every _, record in sent {
+    any letter in result { letter.to.key == record.to.key }
+  }
+
+  var owed = letters.address(night.accounts, director)
+  spec current = owed
+  for _, record in sent {
+    invariant every to, letter in owed { letter.to.key == to }
+    invariant every to, letter in current { owed.get(to) is some(kept) and identical(kept, letter) }
+    invariant every done, had in sent { _rest.has(done) or owed.has(had.to.key) }
+
+    if not owed.has(record.to.key) { owed[record.to.key] = Letter { name: "", to: record.to } }
+  }
+
+  owed.values()
 }
 
 fn next_step(earlier: Sent?, night: time.Date, report: Report) -> Step {
