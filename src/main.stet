@@ -19,19 +19,21 @@ import ./tables
 // Mails each investigator what their proposals got from a night, through the relay whose HOST:PORT
 // is in SMTP. If the relay needs a login, set SMTP_LOGIN to user:password@HOST.
 data Options {
-  folder: cli.File,  // holds schedule.csv, exposures.csv and closures.csv
-  night: time.Date,  // the date on which the night began
-  from: Email,       // who the messages come from
-  director: Email,   // who gets the summary of the whole night
-  dry_run: Bool,     // print each message, and send nothing
-  no_tls: Bool,      // use a relay on this machine that has no TLS
+  folder: cli.File,     // holds schedule.csv, exposures.csv and closures.csv
+  night: time.Date,     // the date on which the night began
+  from: Email,          // who the messages come from
+  director: Email,      // who gets the summary of the whole night
+  resend: List<Email>,  // mail this person again, if the relay never confirmed their message
+  dry_run: Bool,        // print each message, and send nothing
+  no_tls: Bool,         // use a relay on this machine that has no TLS
 }
 
 Options is cli.Cli {
   folder as "FOLDER",
   night as "--night DATE",
   from as "--from ADDRESS",
-  director as "--director ADDRESS"
+  director as "--director ADDRESS",
+  resend as "--resend ADDRESS"
 }
 
 // A mistake in what the command was given.
@@ -73,7 +75,13 @@ fn read_history(folder: Path, date: time.Date) -> Map<Text, Sent> {
 
 fn plan_deliveries(options: Options, settled: Night) -> List<plan.Delivery> {
   records = read_history(options.folder.path(), options.night)
-  plan.deliveries(options.night, settled, options.director, records)
+  for email in options.resend {
+    if not records.has(email.key) {
+      fail BadInput { message: "--resend: nothing was sent to {email}" }
+    }
+  }
+
+  plan.deliveries(options.night, settled, options.director, records, options.resend)
 }
 
 fn preview(options: Options) {
@@ -114,7 +122,9 @@ fn print_outcome(delivery: plan.Delivery, outcome: outbox.Outcome) {
     :sent => Console.print("{key}: sent")
     :up_to_date => Console.print("{key}: already sent, and nothing has changed")
     :not_sent(reason) => warn("{key}: not sent: {reason}")
-    :unconfirmed(reason) => warn("{key}: may have been sent: {reason}")
+    :unconfirmed(reason) => {
+      warn("{key}: may have been sent: {reason}. If it didn't arrive, rerun with --resend {key}")
+    }
   }
 
   if delivery.step is :send(message) and message.version > 1 {

@@ -163,6 +163,36 @@ test "a rerun sends what the relay didn't take" with scenarios {
   })
 }
 
+test "a message that the relay never confirmed is only sent again on request" with scenarios {
+  with_night(() => {
+    set_peer("smtp", :drop)
+    first = run_command(command)
+    expect first.exit_code == 1
+    expect first.stderr.contains("rerun with --resend ann@example.org\n")
+
+    set_peer("smtp", :ok)
+    since = checkpoint()
+    expect run_command(command).exit_code == 1
+    expect mail_counts(since) == [0, 0, 0]
+
+    expect run_command("{command} --resend Ann@example.org").exit_code == 1
+    expect mail_to(since, "ann@example.org") == [ann_text.utf8_lossy()]
+    expect mail_counts(since) == [0, 1, 0]
+
+    // Ann's is confirmed by now, so she doesn't get it again.
+    resend_all = everyone.map(address => "--resend {address}").join(" ")
+    expect run_command("{command} {resend_all}").exit_code == 0
+    expect mail_counts(since) == [1, 1, 1]
+  })
+}
+
+test "a mistyped address to resend to is refused" with scenarios {
+  with_night(() => {
+    expect run_command("{command} --resend an@example.org")
+      == refusal("--resend: nothing was sent to an@example.org")
+  })
+}
+
 test "two runs at once mail each person once" with scenarios {
   with_night(() => {
     since = checkpoint()

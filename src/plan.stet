@@ -18,6 +18,7 @@ pub fn deliveries(
   night: Night,
   director: Email,
   sent: Map<Text, Sent>,
+  resend: [Email],
 ) -> List<Delivery> {
   // Everyone who is in this night, or was told that they were, has exactly one delivery.
   claim result.all_distinct(delivery => delivery.letter.to.key)
@@ -34,7 +35,8 @@ pub fn deliveries(
 
   recipients(night, director, sent).map(letter => {
     earlier: Sent? = copy sent.get(letter.to.key)
-    Delivery { letter, earlier, step: next_step(earlier, date, letter.report(night)) }
+    may_resend = resend.any(email => email.key == letter.to.key)
+    Delivery { letter, earlier, step: next_step(earlier, date, letter.report(night), may_resend) }
   })
 }
 
@@ -64,9 +66,13 @@ fn recipients(night: Night, director: Email, sent: Map<Text, Sent>) -> List<Lett
   owed.values()
 }
 
-fn next_step(earlier: Sent?, night: time.Date, report: Report) -> Step {
-  // A person is mailed just when their last message, if any, had another report.
-  claim (result is :send(_)) == not (earlier is some(sent) and sent.message.report == report)
+fn next_step(earlier: Sent?, night: time.Date, report: Report, may_resend: Bool) -> Step {
+  // A person is mailed unless their last message had the same report. Then they're only mailed if
+  // the relay never confirmed that one, and the user asks.
+  claim (result is :send(_))
+    == not (earlier is some(sent)
+      and sent.message.report == report
+      and (sent.is_confirmed or not may_resend))
   claim if result is :send(message) { message.report == report }
 
   // A message that may not have arrived is never passed off as sent.
@@ -78,5 +84,5 @@ fn next_step(earlier: Sent?, night: time.Date, report: Report) -> Step {
     return :send(Message { night, version: last.message.version + 1, changes: changed, report })
   }
 
-  if last.is_confirmed { :up_to_date } else { :in_doubt }
+  if last.is_confirmed { :up_to_date } else if may_resend { :send(last.message) } else { :in_doubt }
 }
