@@ -14,3 +14,19 @@ assert result.returncode == 0, result.stderr
 assert result.stdout.startswith((here / "expected/summary.txt").read_text()), result.stdout
 assert [to for to, _ in mails] == ["dir@example.org", "ann@example.org", "bo@example.org"], mails
 assert mails[1][1] == (here / "expected/ann.txt").read_text(), mails[1][1]
+
+# One refused address holds up nobody else, and its owner gets the same correction from a rerun.
+log = Path("night/exposures.csv")
+log.write_text(log.read_text().replace("100,flat", "90,flat"))
+relay.refused = ["ann@example.org"]
+result, mails = relay.run("night")
+assert result.returncode == 1, result.stderr
+assert result.stderr.startswith("night-report: ann@example.org: not sent: "), result.stderr
+assert [to for to, _ in mails] == ["dir@example.org", "bo@example.org"], mails
+
+relay.refused = []
+result, mails = relay.run("night")
+assert result.returncode == 0, result.stderr
+assert [to for to, _ in mails] == ["ann@example.org"], mails
+assert "What changed since version 1:" in mails[0][1], mails[0][1]
+assert "Your share was 67, now 60" in mails[0][1], mails[0][1]

@@ -28,6 +28,9 @@ class Session(socketserver.StreamRequestHandler):
     def receive(self, recipient):
         lines = []
         for line in self.rfile:
+            if line == b".\r\n" and recipient in self.server.refused:
+                self.reply("550 5.1.1 no such mailbox")
+                return
             if line == b".\r\n":
                 mail = email.message_from_bytes(b"".join(lines), policy=email.policy.default)
                 self.server.mails.append((recipient, mail.get_content().replace("\r\n", "\n")))
@@ -39,6 +42,7 @@ class Session(socketserver.StreamRequestHandler):
 class Relay(socketserver.TCPServer):
     def __init__(self):
         super().__init__(("127.0.0.1", 0), Session)
+        self.refused = []  # Mail to these is refused at the last moment, once it has all arrived.
         threading.Thread(target=self.serve_forever, daemon=True).start()
 
     def run(self, folder, *options):
