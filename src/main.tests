@@ -239,17 +239,11 @@ test "a damaged record stops the run before any mail" with scenarios {
 }
 
 test "the relay has to be named" with scenarios {
-  scenarios.run(
-    main,
-    autostart: false,
-    settings: [each("SMTP=", "SMTP=log")],
-    files: example_files(),
-    () => {
-      result = run_command(command)
-      expect result.exit_code == 2
-      expect result.stderr.contains("SMTP")
-    },
-  )
+  setting = each("OTHER=1", "SMTP=", "SMTP=log")
+  scenarios.run(main, autostart: false, settings: [setting], files: example_files(), () => {
+    expect run_command(command)
+      == refusal("set SMTP to the relay's HOST:PORT, or use --dry-run to see the messages")
+  })
 }
 
 test "a dry run prints one message for each person" with scenarios {

@@ -21,9 +21,10 @@ pub unique type Outbox {
 
 // Uses the relay that SMTP names, with the login in SMTP_LOGIN if there is one.
 pub fn Outbox.new(folder: Path, sender: Email, use_tls: Bool) -> Outbox {
-  // The library would print each message and call it sent.
-  if settings.text("SMTP") is some(setting) and setting.trim() == "log" {
-    fail error.other("SMTP must be HOST:PORT. To see the messages, use --dry-run")
+  // For "log", the library would print each message and call it sent.
+  setting = settings.text("SMTP")
+  if not (setting is some(address) and address.trim() is not "" | "log") {
+    fail error.other("set SMTP to the relay's HOST:PORT, or use --dry-run to see the messages")
   }
 
   var relay = if use_tls { mail.relay("SMTP") } else { mail.relay_plain("SMTP") }
