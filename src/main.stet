@@ -135,7 +135,10 @@ fn print_outcome(delivery: plan.Delivery, outcome: outbox.Outcome) {
 fn warn(text: Str) { io.print_error("night-report: {text}") }
 
 fn run(options: Options) -> u8 {
+  // A dry run sends nothing and records nothing.
   claim if options.dry_run { Outbox.deliver never called }
+  claim never uses network except [Outbox.deliver]
+  claim never uses files except [Outbox.deliver, io.lock, io.read, io.read_text, io.list_names]
 
   if options.dry_run {
     preview(options)
