@@ -15,3 +15,21 @@
 5. I get one message, however many proposals I hold and however often the command is run, unless my report changes.
 6. My message has all of my proposals, and nobody else's.
 7. If a corrected log changes my report, I'm told what changed.
+
+## Other rules
+- A calibration serves all of the night's science with the same instrument and setup, before or after it. Both have to be spelled alike, capitals included, and a blank setup is a setup like any other.
+- A calibration's own proposal column is ignored.
+- Proposal ids compare as text, so P10 wins a tie with P2.
+- Every closure counts as weather, whatever its reason. It includes its start and not its end, and closures may overlap.
+- Scheduled blocks may overlap, and then each proposal loses the closed time. Science outside its proposal's blocks is still charged.
+- An overrun is charged in full, and leaves a negative allocation. Nothing carries over by itself: the next night's schedule gives the new allocation.
+- A scheduled proposal with no exposures is still reported.
+- A director who holds a proposal gets one message, with both the summary and their own report.
+- Reports give times in UTC. `--night` only labels the night, and is refused if the folder's sent/ is for another.
+- The first mistake in a file stops the run before any mail. These are mistakes: a repeated exposure id, two exposures at once on one instrument, an exposure of over a day, a fraction of a second, an unknown type, a control character, science for a proposal that isn't scheduled on that instrument, and rows of one proposal that disagree on its investigator, address or allocation.
+- Columns may come in any order and with any capitals. Other columns, empty rows and the spaces around a cell are ignored.
+- A correction has the whole report, and lists the changes since the last version that went to that person, even an unconfirmed one.
+- Someone whom a correction takes out of the night, or a director who is replaced, is told once that their report is withdrawn.
+- An unconfirmed message makes each rerun exit with 1, until it's resent or corrected.
+- A refused address holds up nobody else. If the relay itself is at fault, the remaining messages wait for a rerun.
+- A second run on the same folder waits for the first.
