@@ -33,6 +33,17 @@ pub fn deliveries(
     any delivery in result { delivery.letter.to.key == record.to.key }
   }
 
+  // Nobody is assigned another person's proposal.
+  claim every delivery in result { is_all_their_own(delivery.letter, night) }
+
+  // Each step is decided by that person's own record and report.
+  claim every delivery in result {
+    (delivery.step is :send(_))
+      == not (sent.get(delivery.letter.to.key) is some(last)
+        and last.message.report == delivery.letter.report(night)
+        and (last.is_confirmed or not resend.any(email => email.key == delivery.letter.to.key)))
+  }
+
   recipients(night, director, sent).map(letter => {
     earlier: Sent? = copy sent.get(letter.to.key)
     may_resend = resend.any(email => email.key == letter.to.key)
@@ -40,9 +51,18 @@ pub fn deliveries(
   })
 }
 
+spec fn is_all_their_own(letter: Letter, night: Night) -> Bool {
+  every id in letter.proposals {
+    any account in night.accounts {
+      account.id == id and account.proposal.email.key == letter.to.key
+    }
+  }
+}
+
 // Someone whom a correction has taken out of the night gets an empty letter, to withdraw theirs.
 fn recipients(night: Night, director: Email, sent: Map<Text, Sent>) -> List<Letter> {
   claim result.all_distinct(letter => letter.to.key)
+  claim every letter in result { is_all_their_own(letter, night) }
   claim every account in night.accounts {
     any letter in result {
       letter.to.key == account.proposal.email.key and letter.proposals.has(account.id)
@@ -56,7 +76,7 @@ fn recipients(night: Night, director: Email, sent: Map<Text, Sent>) -> List<Lett
   var owed = letters.address(night.accounts, director)
   spec current = owed
   for _, record in sent {
-    invariant every to, letter in owed { letter.to.key == to }
+    invariant every to, letter in owed { letter.to.key == to and is_all_their_own(letter, night) }
     invariant every to, letter in current { owed.get(to) is some(kept) and identical(kept, letter) }
     invariant every done, had in sent { _rest.has(done) or owed.has(had.to.key) }
 
