@@ -33,6 +33,21 @@ spec fn is_within_a_second(share: Int, duration: Int, part: Int, whole: Int) -> 
   -whole < share * whole - duration * part < whole
 }
 
+// If a's share is rounded up and b's isn't, then a has the larger remainder, or wins a tie by id.
+// `science` gives the seconds that the frame served for a proposal, out of `whole`.
+spec fn is_rounded_in_order(frame: Frame, science: fn(Text) -> Int, whole: Int) -> Bool {
+  duration = frame.exposure.span.seconds()
+  every a, share_a in frame.shares {
+    every b, share_b in frame.shares {
+      if share_a * whole > duration * science(a) and share_b * whole <= duration * science(b) {
+        whole > 0
+          and (duration * science(a) % whole > duration * science(b) % whole
+            or (duration * science(a) % whole == duration * science(b) % whole and a < b))
+      }
+    }
+  }
+}
+
 pub fn charge(exposures: [Exposure], closed: ClosedTimes) -> Charges {
   // Each exposure is listed once, as what it is.
   claim result.observations.map(seen => seen.exposure)
@@ -69,6 +84,15 @@ pub fn charge(exposures: [Exposure], closed: ClosedTimes) -> Charges {
         all_science_of(result.observations, frame.exposure.setup),
       )
     }
+  }
+
+  // The leftover seconds go to the largest remainders, and then to the lowest ids.
+  claim every frame in result.frames {
+    is_rounded_in_order(
+      frame,
+      id => science_of(result.observations, frame.exposure.setup, id),
+      all_science_of(result.observations, frame.exposure.setup),
+    )
   }
 
   // The observatory pays for none of a frame that served any.
@@ -139,6 +163,14 @@ fn charge_frame(exposure: Exposure, by_setup: Map<Setup, Served>) -> Frame? {
         recorded_total(by_setup, exposure.setup),
       )
     }
+  }
+
+  claim if result is some(frame) {
+    is_rounded_in_order(
+      frame,
+      id => recorded(by_setup, exposure.setup, id),
+      recorded_total(by_setup, exposure.setup),
+    )
   }
 
   :calibration(kind) = exposure.purpose else return none
