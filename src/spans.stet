@@ -1,8 +1,12 @@
 // Stretches of time in whole seconds, and how much of one the dome was closed for.
 import time
 
-// Seconds since 1970 in UTC, within the years 0 to 9999 that a timestamp can name.
-pub type Instant = Int where -62_167_219_200 <= it <= 253_402_300_799
+// The ends of the years 0 to 9999, which are those that a timestamp can name.
+pub const first_instant = -62_167_219_200
+pub const last_instant = 253_402_300_799
+
+// Seconds since 1970 in UTC.
+pub type Instant = Int where first_instant <= it <= last_instant
 
 // The seconds from `start` up to, but not including, `end`.
 pub data Span { start: Instant, end: Instant } where start <= end
@@ -83,17 +87,56 @@ proof fn counts_closed_seconds(times: ClosedTimes, start: Int, from: Int, to: In
   if from < to { counts_closed_seconds(times, start, from, to - 1) }
 }
 
+// The seconds from `from` up to `to` that are both closed and inside any of `spans`.
+pub spec fn ClosedTimes.count_closed_in(self, spans: [Span], from: Int, to: Int) -> Int {
+  range_list(from, to).count(second => @has(second) and is_inside_any(spans, second))
+}
+
 // Counts the closed seconds that are in any of `spans`, once each.
 pub fn ClosedTimes.seconds_in_any(self, spans: [Span]) -> Size {
-  var closed = 0, counted_to = Int.min_value()
-  for span in spans.sorted_by(span => span.start) {
+  claim result == @count_closed_in(spans, first_instant, last_instant)
+
+  var closed = 0, counted_to: Instant = first_instant
+  in_order = spans.sorted_by(span => span.start)
+  for at, span in in_order {
+    invariant closed == @count_closed_in(spans, first_instant, counted_to)
+    invariant every i in 0..at { in_order[i].end <= counted_to }
+
     if span.end <= counted_to { continue }
-    closed += @seconds_in(Span { start: max(span.start, counted_to), end: span.end })
+    from = max(span.start, counted_to)
+    proof skips_seconds_outside(self, spans, counted_to, from)
+    proof counts_seconds_inside(self, spans, from, span.end)
+    closed += @seconds_in(Span { start: from, end: span.end })
     counted_to = span.end
   }
 
+  proof skips_seconds_outside(self, spans, counted_to, last_instant)
   closed
 }
 
+proof fn skips_seconds_outside(times: ClosedTimes, spans: [Span], from: Int, to: Int) {
+  require first_instant <= from <= to
+  require every span in spans { max(span.start, from) >= min(span.end, to) }
+  claim times.count_closed_in(spans, first_instant, to)
+    == times.count_closed_in(spans, first_instant, from)
+  decreases to - from
+
+  if from < to { skips_seconds_outside(times, spans, from, to - 1) }
+}
+
+proof fn counts_seconds_inside(times: ClosedTimes, spans: [Span], from: Int, to: Int) {
+  require first_instant <= from <= to
+  require any span in spans { span.start <= from and to <= span.end }
+  claim times.count_closed_in(spans, first_instant, to)
+    == times.count_closed_in(spans, first_instant, from) + times.count_closed(from, to)
+  decreases to - from
+
+  if from < to { counts_seconds_inside(times, spans, from, to - 1) }
+}
+
 // Counts all of the closed seconds, once each.
-pub fn ClosedTimes.seconds(self) -> Size { @seconds_in_any(@spans) }
+pub fn ClosedTimes.seconds(self) -> Size {
+  claim result == @count_closed(first_instant, last_instant)
+
+  @seconds_in_any(@spans)
+}
