@@ -16,7 +16,7 @@ pub data Charges { observations: List<Observation>, frames: List<Frame> }
 pub fn Observation.is_lost(self) -> Bool { @science == 0 and @lost > 0 }
 
 // The science seconds that a calibration with this setup serves for this proposal.
-spec fn science_of(observations: [Observation], setup: Setup, proposal: Text) -> Int {
+pub spec fn science_of(observations: [Observation], setup: Setup, proposal: Text) -> Int {
   observations.sum(seen => if seen.exposure.setup == setup and seen.proposal == proposal {
     seen.science
   } else {
@@ -48,6 +48,40 @@ spec fn is_rounded_in_order(frame: Frame, science: fn(Text) -> Int, whole: Int) 
   }
 }
 
+// A frame's charges add up to its duration.
+pub spec fn Frame.adds_up(self) -> Bool {
+  maps.sum(@shares, share => share) + @observatory == @exposure.span.seconds()
+}
+
+// A frame is shared by just the proposals whose science it served, and if there are any, the
+// observatory pays for none of it.
+pub spec fn Frame.is_paid_by_those_served(self, observations: [Observation]) -> Bool {
+  (@shares.is_empty() or @observatory == 0) and every id: Text {
+    @shares.has(id) == (science_of(observations, @exposure.setup, id) > 0)
+  }
+}
+
+// Each share is in proportion to that science.
+pub spec fn Frame.is_in_proportion(self, observations: [Observation]) -> Bool {
+  every id, share in @shares {
+    is_within_a_second(
+      share,
+      @exposure.span.seconds(),
+      science_of(observations, @exposure.setup, id),
+      all_science_of(observations, @exposure.setup),
+    )
+  }
+}
+
+// The leftover seconds go to the largest remainders, and then to the lowest ids.
+pub spec fn Frame.has_leftovers_in_order(self, observations: [Observation]) -> Bool {
+  is_rounded_in_order(
+    self,
+    id => science_of(observations, @exposure.setup, id),
+    all_science_of(observations, @exposure.setup),
+  )
+}
+
 pub fn charge(exposures: [Exposure], closed: ClosedTimes) -> Charges {
   // Each exposure is listed once, as what it is.
   claim result.observations.map(seen => seen.exposure)
@@ -55,6 +89,7 @@ pub fn charge(exposures: [Exposure], closed: ClosedTimes) -> Charges {
   claim result.frames.map(frame => frame.exposure)
     == exposures.filter(exposure => exposure.purpose is :calibration(_))
   claim every seen in result.observations { seen.exposure.purpose == :science(seen.proposal) }
+  claim every frame in result.frames { frame.exposure.purpose == :calibration(frame.kind) }
 
   // Just the seconds that are outside every closure are science.
   claim every seen in result.observations {
@@ -62,41 +97,11 @@ pub fn charge(exposures: [Exposure], closed: ClosedTimes) -> Charges {
       and seen.science + seen.lost == seen.exposure.span.seconds()
   }
 
-  // A frame's charges add up to its duration.
-  claim every frame in result.frames {
-    maps.sum(frame.shares, share => share) + frame.observatory == frame.exposure.span.seconds()
-  }
-
-  // A frame is shared by just the proposals whose science it served.
-  claim every frame in result.frames {
-    every id: Text {
-      frame.shares.has(id) == (science_of(result.observations, frame.exposure.setup, id) > 0)
-    }
-  }
-
-  // Each share is in proportion to that science.
-  claim every frame in result.frames {
-    every id, share in frame.shares {
-      is_within_a_second(
-        share,
-        frame.exposure.span.seconds(),
-        science_of(result.observations, frame.exposure.setup, id),
-        all_science_of(result.observations, frame.exposure.setup),
-      )
-    }
-  }
-
-  // The leftover seconds go to the largest remainders, and then to the lowest ids.
-  claim every frame in result.frames {
-    is_rounded_in_order(
-      frame,
-      id => science_of(result.observations, frame.exposure.setup, id),
-      all_science_of(result.observations, frame.exposure.setup),
-    )
-  }
-
-  // The observatory pays for none of a frame that served any.
-  claim every frame in result.frames { frame.shares.is_empty() or frame.observatory == 0 }
+  // Each frame is charged by the rules above.
+  claim every frame in result.frames { frame.adds_up() }
+  claim every frame in result.frames { frame.is_paid_by_those_served(result.observations) }
+  claim every frame in result.frames { frame.is_in_proportion(result.observations) }
+  claim every frame in result.frames { frame.has_leftovers_in_order(result.observations) }
 
   observations = exposures.filter_map(exposure => observe(exposure, closed))
   served = science_by_setup(observations)

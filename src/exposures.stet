@@ -13,8 +13,18 @@ pub type FrameType = flat | dark | arc | bias | standard | calibration
 pub type Purpose = science(proposal: Text) | calibration(FrameType)
 pub data Exposure { id: Text, span: Span, setup: Setup, purpose: Purpose }
 
+pub spec fn is_all_scheduled(exposures: [Exposure], schedule: Schedule) -> Bool {
+  every exposure in exposures {
+    if exposure.purpose is :science(id) { schedule.has(id) }
+  }
+}
+
 // Returns the exposures in order of time, whatever the order of the rows.
 pub fn parse(text: Str, schedule: Schedule) -> List<Exposure> {
+  // No exposure can hide another in a report, or be charged to a proposal that gets no report.
+  claim if succeeds { result.all_distinct(exposure => exposure.id) }
+  claim if succeeds { is_all_scheduled(result, schedule) }
+
   var exposures = List<Exposure>(), lines = Map<Text, Int>()
   for row in rows.read(text, [
     "id", "start", "duration", "type", "instrument", "setup", "proposal",
