@@ -11,13 +11,18 @@ import ./spans { ClosedTimes, Span, first_instant, is_inside_any, last_instant }
 // One proposal's seconds. Those that were lost to weather aren't charged.
 pub data Account { id: Text, proposal: Proposal, science: Int, calibration: Int, weather: Int }
 
-pub data Night {
-  accounts: List<Account>,  // in order of id
-  observations: List<Observation>,
-  frames: List<Frame>,
-  closures: List<Closure>,
-  closed_seconds: Int,
+// Only `settle` makes one, so every figure in a report is covered by its claims.
+pub type Night {
+  pub readonly accounts: List<Account>,  // in order of id
+  pub readonly observations: List<Observation>,
+  pub readonly frames: List<Frame>,
+  pub readonly closures: List<Closure>,
+  pub readonly closed_seconds: Int,
 }
+  // A report's tables and rows are named by these ids, so a repeat would hide one.
+  claim @accounts.all_distinct(account => account.id)
+  claim @observations.all_distinct(seen => seen.exposure.id)
+  claim @frames.all_distinct(frame => frame.exposure.id)
 
 pub fn Account.charged(self) -> Int { @science + @calibration }
 
@@ -54,9 +59,9 @@ spec fn is_own_time(account: Account, observations: [Observation], second: Int) 
 
 pub fn settle(schedule: Schedule, exposures: [Exposure], closures: [Closure]) -> Night {
   proved require is_all_scheduled(exposures, schedule)
+  proved require exposures.all_distinct(exposure => exposure.id)
 
-  // Each scheduled proposal has one account, and there are no others.
-  claim result.accounts.all_distinct(account => account.id)
+  // Each scheduled proposal has an account, and there are no others.
   claim every id, _ in schedule {
     any account in result.accounts { account.id == id }
   }
@@ -116,6 +121,10 @@ pub fn settle(schedule: Schedule, exposures: [Exposure], closures: [Closure]) ->
   closed = ClosedTimes(closures.map(closure => closure.span))
   charged = charges.charge(exposures, closed)
   accounts = schedule.map((id, proposal) => account_of(id, proposal, charged, closed))
+
+  // This makes the proof that ids don't repeat much quicker.
+  prove every i, account in accounts { account.id == schedule.entry_list()[i].key }
+  prove accounts.all_distinct(account => account.id)
   in_order = accounts.sorted_by(account => account.id[..])
   prove every account in in_order {
     account.weather == range_list(first_instant, last_instant).count(

@@ -24,17 +24,20 @@ fn settled(shots: [Shot], closures: [Stretch], blocks: [(Id, Stretch)], allocati
     schedule[id.name].blocks.push(Block { instrument: "CAM", span: when.span() })
   }
 
-  exposures = shots.map(shot => Exposure {
-    id: "e",
-    span: shot.when.span(),
-    setup: Setup {
-      instrument: if shot.optics is :spec_r { "SPEC" } else { "CAM" },
-      name: if shot.optics is :cam_g { "g" } else { "r" },
-    },
-    purpose: if shot.science_for is some(id) { :science(id.name) } else { :calibration(:flat) },
-  })
-
+  exposures = List.filled_by(shots.size, at => shots[at].exposure("e{at}"))
   settle(schedule, exposures, closures.map(when => Closure { span: when.span(), reason: "wind" }))
+}
+
+fn Shot.exposure(self, id: Str) -> Exposure {
+  Exposure {
+    id,
+    span: @when.span(),
+    setup: Setup {
+      instrument: if @optics is :spec_r { "SPEC" } else { "CAM" },
+      name: if @optics is :cam_g { "g" } else { "r" },
+    },
+    purpose: if @science_for is some(owner) { :science(owner.name) } else { :calibration(:flat) },
+  }
 }
 
 // The model looks at each second in turn.

@@ -9,6 +9,15 @@ pub data Table { headings: List<Text>, rows: Map<Text, List<Text>> }
 pub type Report = Map<Text, Table>
 
 pub fn Table.new(headings: [Text], rows: [(Text, List<Text>)]) -> Table {
+  claim result.headings == headings
+  claim if rows.all_distinct(row => row.0) {
+    every row in rows { result.rows.get(row.0) == row.1 }
+  }
+
+  claim every name, _ in result.rows {
+    any row in rows { row.0 == name }
+  }
+
   Table { headings, rows: Map.of_pairs(rows) }
 }
 

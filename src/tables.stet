@@ -80,8 +80,70 @@ fn payers(frame: Frame) -> Text {
   frame.shares.keys().sorted().map(id => "{id} ({frame.shares[id]})").join(", ")
 }
 
+// Whether the row with this name has `amount` as its figure, counting its cells from 0.
+spec fn has_figure(table: Table, row: Str, cell: Int, amount: Int) -> Bool {
+  table.rows.get(row) is some(cells)
+    and 0 <= cell < cells.size
+    and cells[cell].bytes == signed_decimal(amount)
+}
+
+spec fn shows_totals(table: Table, account: Account) -> Bool {
+  has_figure(table, "Allocation before this night", 0, account.proposal.allocation)
+    and has_figure(table, "Science", 0, account.science)
+    and has_figure(table, "Share of calibrations", 0, account.calibration)
+    and has_figure(table, "Total charged", 0, account.science + account.calibration)
+    and has_figure(table, "Lost to weather, not charged", 0, account.weather)
+    and has_figure(
+      table,
+      "Remaining allocation",
+      0,
+      account.proposal.allocation - account.science - account.calibration,
+    )
+}
+
+// There's a row for each of the proposal's exposures, and no other.
+spec fn lists_exposures(table: Table, night: Night, id: Str) -> Bool {
+  (every seen in night.observations {
+    if seen.proposal == id {
+      has_figure(table, seen.exposure.id, 4, seen.science)
+        and has_figure(table, seen.exposure.id, 5, seen.lost)
+    }
+  })
+    and every row, _ in table.rows {
+      any seen in night.observations { seen.exposure.id == row and seen.proposal == id }
+    }
+}
+
+// There's a row for each frame that served the proposal, even if its share is 0, and no other.
+spec fn lists_calibrations(table: Table, night: Night, id: Str) -> Bool {
+  (every frame in night.frames {
+    if frame.shares.get(id) is some(share) { has_figure(table, frame.exposure.id, 5, share) }
+  })
+    and every row, _ in table.rows {
+      any frame in night.frames { frame.exposure.id == row and frame.shares.has(id) }
+    }
+}
+
+pub spec fn reports_on(contents: Report, night: Night, account: Account) -> Bool {
+  contents.get("Time for {account.id}") is some(time)
+    and shows_totals(time, account)
+    and contents.get("Exposures for {account.id}, in seconds") is some(exposed)
+    and lists_exposures(exposed, night, account.id)
+    and contents.get("Calibrations for {account.id}, in seconds") is some(calibrated)
+    and lists_calibrations(calibrated, night, account.id)
+}
+
+pub spec fn is_title_for(title: Str, id: Str) -> Bool {
+  title == "Time for {id}"
+    or title == "Exposures for {id}, in seconds"
+    or title == "Calibrations for {id}, in seconds"
+}
+
 // It says nothing of other proposals, so a correction to one only shows here if it moves a share.
 pub fn for_proposal(night: Night, account: Account) -> Report {
+  claim reports_on(result, night, account)
+  claim every title, _ in result { is_title_for(title, account.id) }
+
   Map.of_pairs([
     ("Time for {account.id}", account_totals(account)),
     ("Exposures for {account.id}, in seconds", own_exposures(night, account.id)),
@@ -90,6 +152,8 @@ pub fn for_proposal(night: Night, account: Account) -> Report {
 }
 
 fn account_totals(account: Account) -> Table {
+  claim shows_totals(result, account)
+
   totals([
     ("Allocation before this night", account.proposal.allocation),
     ("Science", account.science),
@@ -101,6 +165,8 @@ fn account_totals(account: Account) -> Table {
 }
 
 fn own_exposures(night: Night, id: Str) -> Table {
+  claim lists_exposures(result, night, id)
+
   Table(
     ["Exposure", "Start", "Instrument", "Setup", "Class", "Science", "Lost"],
     night.observations
@@ -110,6 +176,8 @@ fn own_exposures(night: Night, id: Str) -> Table {
 }
 
 fn own_calibrations(night: Night, id: Str) -> Table {
+  claim lists_calibrations(result, night, id)
+
   Table(
     ["Frame", "Start", "Instrument", "Setup", "Type", "Duration", "Your share"],
     night.frames.filter_map(frame => {
