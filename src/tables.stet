@@ -5,7 +5,84 @@ import ./night { Account, Night }
 import ./report { Report, Table }
 import ./spans { format_instant }
 
+// Whether the row with this name has `amount` as its figure, counting its cells from 0.
+spec fn has_figure(table: Table, row: Str, cell: Int, amount: Int) -> Bool {
+  table.rows.get(row) is some(cells)
+    and 0 <= cell < cells.size
+    and cells[cell].bytes == signed_decimal(amount)
+}
+
+spec fn shows_night_totals(table: Table, night: Night) -> Bool {
+  has_figure(table, "Science", 0, night.accounts.sum(account => account.science))
+    and has_figure(
+      table,
+      "Calibration charged to proposals",
+      0,
+      night.accounts.sum(account => account.calibration),
+    )
+    and has_figure(
+      table,
+      "Calibration charged to the observatory",
+      0,
+      night.frames.sum(frame => frame.observatory),
+    )
+    and has_figure(
+      table,
+      "Exposure time lost to weather",
+      0,
+      night.observations.sum(seen => seen.lost),
+    )
+    and has_figure(table, "Dome closed", 0, night.closed_seconds)
+}
+
+spec fn lists_proposals(table: Table, night: Night) -> Bool {
+  every account in night.accounts {
+    has_figure(table, account.id, 2, account.science)
+      and has_figure(table, account.id, 3, account.calibration)
+      and has_figure(table, account.id, 4, account.weather)
+      and has_figure(
+        table,
+        account.id,
+        5,
+        account.proposal.allocation - account.science - account.calibration,
+      )
+  }
+}
+
+spec fn lists_all_exposures(table: Table, night: Night) -> Bool {
+  every seen in night.observations {
+    has_figure(table, seen.exposure.id, 4, seen.science)
+      and has_figure(table, seen.exposure.id, 5, seen.lost)
+  }
+}
+
+spec fn lists_all_calibrations(table: Table, night: Night) -> Bool {
+  every frame in night.frames {
+    has_figure(table, frame.exposure.id, 4, frame.exposure.span.seconds())
+  }
+}
+
+pub spec fn summarizes(contents: Report, night: Night) -> Bool {
+  contents.get("The whole night") is some(whole)
+    and shows_night_totals(whole, night)
+    and contents.get("Proposals, in seconds") is some(charged)
+    and lists_proposals(charged, night)
+    and contents.has("Dome closures")
+    and contents.get("All exposures, in seconds") is some(exposed)
+    and lists_all_exposures(exposed, night)
+    and contents.get("All calibrations, in seconds") is some(calibrated)
+    and lists_all_calibrations(calibrated, night)
+}
+
+pub spec fn is_summary_title(title: Str) -> Bool {
+  title is "The whole night" | "Proposals, in seconds" | "Dome closures"
+    | "All exposures, in seconds" | "All calibrations, in seconds"
+}
+
 pub fn summary(night: Night) -> Report {
+  claim summarizes(result, night)
+  claim every title, _ in result { is_summary_title(title) }
+
   Map.of_pairs([
     ("The whole night", night_totals(night)),
     ("Proposals, in seconds", proposals(night)),
@@ -16,6 +93,8 @@ pub fn summary(night: Night) -> Report {
 }
 
 fn night_totals(night: Night) -> Table {
+  claim shows_night_totals(result, night)
+
   totals([
     ("Science", night.accounts.sum(account => account.science)),
     ("Calibration charged to proposals", night.accounts.sum(account => account.calibration)),
@@ -26,6 +105,8 @@ fn night_totals(night: Night) -> Table {
 }
 
 fn proposals(night: Night) -> Table {
+  claim lists_proposals(result, night)
+
   Table(
     ["Proposal", "Investigator", "Address", "Science", "Calibration", "Weather", "Remaining"],
     night.accounts.map(
@@ -62,6 +143,8 @@ fn closures(night: Night) -> Table {
 }
 
 fn all_exposures(night: Night) -> Table {
+  claim lists_all_exposures(result, night)
+
   Table(
     ["Exposure", "Start", "Instrument", "Setup", "Class", "Science", "Lost", "Proposal"],
     night.observations.map(seen => (seen.exposure.id, observation_cells(seen) + [seen.proposal])),
@@ -69,6 +152,8 @@ fn all_exposures(night: Night) -> Table {
 }
 
 fn all_calibrations(night: Night) -> Table {
+  claim lists_all_calibrations(result, night)
+
   Table(
     ["Frame", "Start", "Instrument", "Setup", "Type", "Duration", "Charged to"],
     night.frames.map(frame => (frame.exposure.id, frame_cells(frame) + [payers(frame)])),
@@ -78,13 +163,6 @@ fn all_calibrations(night: Night) -> Table {
 fn payers(frame: Frame) -> Text {
   if frame.shares.is_empty() { return "the observatory" }
   frame.shares.keys().sorted().map(id => "{id} ({frame.shares[id]})").join(", ")
-}
-
-// Whether the row with this name has `amount` as its figure, counting its cells from 0.
-spec fn has_figure(table: Table, row: Str, cell: Int, amount: Int) -> Bool {
-  table.rows.get(row) is some(cells)
-    and 0 <= cell < cells.size
-    and cells[cell].bytes == signed_decimal(amount)
 }
 
 spec fn shows_totals(table: Table, account: Account) -> Bool {
