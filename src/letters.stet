@@ -38,11 +38,62 @@ pub fn address(accounts: [Account], director: Email) -> Map<Text, Letter> {
 }
 
 pub fn Letter.report(self, night: Night) -> Report {
+  // It reports on each of the letter's proposals, however little that one got.
+  claim every account in night.accounts {
+    if @proposals.has(account.id) { tables.reports_on(result, night, account) }
+  }
+
+  claim if @is_for_director { tables.summarizes(result, night) }
+
+  // It has nothing else.
+  claim every title, _ in result { @may_have(title) }
+
   var contents: Report = if @is_for_director { tables.summary(night) } else { Map() }
-  for account in night.accounts {
+  for at, account in night.accounts {
+    invariant every i in 0..at {
+      if @proposals.has(night.accounts[i].id) {
+        tables.reports_on(contents, night, night.accounts[i])
+      }
+    }
+
+    invariant if @is_for_director { tables.summarizes(contents, night) }
+    invariant every title, _ in contents { @may_have(title) }
+
     if not @proposals.has(account.id) { continue }
-    for title, table in take tables.for_proposal(night, account) { contents[title] = table }
+    add_tables(edit contents, tables.for_proposal(night, account))
+    prove every i in 0..at {
+      if @proposals.has(night.accounts[i].id) {
+        tables.reports_on(contents, night, night.accounts[i])
+      }
+    } by {
+      tables.titles_differ(night.accounts[i].id, account.id)
+    }
+
+    proof tables.titles_differ_from_summary(account.id)
   }
 
   contents
+}
+
+spec fn Letter.may_have(self, title: Str) -> Bool {
+  (@is_for_director and tables.is_summary_title(title))
+    or any id in @proposals { tables.is_title_for(title, id) }
+}
+
+fn add_tables(edit contents: Report, more: Report) {
+  claim every title: Text {
+    identical(contents.get(title), more.get(title) else (old contents).get(title))
+  }
+
+  for title, table in more {
+    invariant every other: Text {
+      is_added = more.has(other) and not _rest.has(other)
+      identical(
+        contents.get(other),
+        if is_added { more.get(other) } else { (old contents).get(other) },
+      )
+    }
+
+    contents[title] = table
+  }
 }

@@ -23,3 +23,12 @@ test "a director who holds a proposal has one letter, with both reports" {
   expect letters.keys() == ["bo@example.org", "ann@example.org"]
   expect letters["bo@example.org"].contains(each("The whole night", "Time for P2"))
 }
+
+test "a proposal that got nothing and lost nothing is still reported" {
+  settled = night.settle(schedule.parse(schedule_csv.utf8_lossy()), [], [])
+  director = Email.parse("dir@example.org") else panic("that's an address")
+  contents = address(settled.accounts, director)["bo@example.org"].report(settled)
+  expect contents.keys()
+    == ["Time for P2", "Exposures for P2, in seconds", "Calibrations for P2, in seconds"]
+  expect contents["Time for P2"].rows["Remaining allocation"] == ["7200", "2:00:00"]
+}

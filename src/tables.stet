@@ -217,6 +217,19 @@ pub spec fn is_title_for(title: Str, id: Str) -> Bool {
     or title == "Calibrations for {id}, in seconds"
 }
 
+// Whatever the ids are, one proposal's tables can't take the place of another's.
+pub proof fn titles_differ(id: Str, other: Str) {
+  claim if id != other {
+    not is_title_for("Time for {id}", other)
+      and not is_title_for("Exposures for {id}, in seconds", other)
+      and not is_title_for("Calibrations for {id}, in seconds", other)
+  }
+}
+
+pub proof fn titles_differ_from_summary(id: Str) {
+  claim every title: Text { not (is_title_for(title, id) and is_summary_title(title)) }
+}
+
 // It says nothing of other proposals, so a correction to one only shows here if it moves a share.
 pub fn for_proposal(night: Night, account: Account) -> Report {
   claim reports_on(result, night, account)
