@@ -143,6 +143,33 @@ test "someone who was mailed by mistake is told so, once" with scenarios {
   })
 }
 
+test "a replaced director loses the summary, and keeps any report of their own" with scenarios {
+  with_night(() => {
+    expect run_command(command).exit_code == 0
+    since = checkpoint()
+    expect run_command(command.replace("dir@", "ann@")).exit_code == 0
+    expect mail_counts(since) == [1, 1, 0]
+    expect mail_to(since, "dir@example.org")[0].contains("Your earlier report is withdrawn.")
+    expect mail_to(since, "ann@example.org")[0].contains(summary_text.utf8_lossy())
+
+    expect run_command(command.replace("dir@", "new@")).exit_code == 0
+    expect mail_counts(since) == [1, 2, 0]
+    expect mail_to(since, "new@example.org")[0].ends_with(summary_text.utf8_lossy())
+    (_, some(own_report)) = ann_text.utf8_lossy().cut('\n') else panic("it has a subject line")
+    expect mail_to(since, "ann@example.org")[1] == """
+      Corrected observing report for the night of 2027-01-06 (version 3)
+
+      What changed since version 2:
+        - The whole night: removed
+        - Proposals, in seconds: removed
+        - Dome closures: removed
+        - All exposures, in seconds: removed
+        - All calibrations, in seconds: removed
+      {own_report}
+      """
+  })
+}
+
 test "whatever fails, a correction isn't mailed twice, or missed without a warning" with scenarios {
   with_night(() => {
     expect run_command(command).exit_code == 0

@@ -7,6 +7,7 @@ import ./letters { Letter }
 import ./message { Message }
 import ./night { Night }
 import ./report { Report }
+import ./tables
 
 // With `in_doubt`, the same report was sent before, and the relay never said that it had it.
 pub type Step = send(Message) | up_to_date | in_doubt
@@ -36,6 +37,19 @@ pub fn deliveries(
   // Nobody is assigned another person's proposal.
   claim every delivery in result { is_all_their_own(delivery.letter, night) }
 
+  // The director has the summary, and nobody else does, even someone who had it before.
+  claim any delivery in result { delivery.letter.to.key == director.key }
+  claim every delivery in result {
+    delivery.letter.is_for_director == (delivery.letter.to.key == director.key)
+  }
+
+  // A message has all that its reader should hear about, and nothing that's another person's.
+  claim every delivery in result {
+    if delivery.step is :send(message) {
+      is_report_for(message.report, delivery.letter.to, night, director)
+    }
+  }
+
   // Each step is decided by that person's own record and report.
   claim every delivery in result {
     (delivery.step is :send(_))
@@ -47,8 +61,46 @@ pub fn deliveries(
   recipients(night, director, sent).map(letter => {
     earlier: Sent? = copy sent.get(letter.to.key)
     may_resend = resend.any(email => email.key == letter.to.key)
-    Delivery { letter, earlier, step: next_step(earlier, date, letter.report(night), may_resend) }
+    contents = letter.report(night)
+    step = next_step(earlier, date, contents, may_resend)
+    prove is_report_for(contents, letter.to, night, director)
+    proof if step is :send(message) {
+      equal_report_is_for_them(contents, message.report, letter.to, night, director)
+    }
+
+    Delivery { letter, earlier, step }
   })
+}
+
+spec fn is_report_for(contents: Report, reader: Email, night: Night, director: Email) -> Bool {
+  is_complete(contents, reader, night, director)
+    and every title, _ in contents { may_read(title, reader, night, director) }
+}
+
+proof fn equal_report_is_for_them(
+  a: Report,
+  b: Report,
+  reader: Email,
+  night: Night,
+  director: Email,
+) {
+  require b == a, is_report_for(a, reader, night, director)
+  claim is_report_for(b, reader, night, director)
+
+  tables.equal_reports_say_the_same(a, b, night)
+}
+
+spec fn is_complete(contents: Report, reader: Email, night: Night, director: Email) -> Bool {
+  (reader.key != director.key or tables.summarizes(contents, night))
+    and every account in night.accounts {
+      if account.proposal.email.key == reader.key { tables.reports_on(contents, night, account) }
+    }
+}
+
+spec fn may_read(title: Str, reader: Email, night: Night, director: Email) -> Bool {
+  (reader.key == director.key and tables.is_summary_title(title)) or any account in night.accounts {
+    account.proposal.email.key == reader.key and tables.is_title_for(title, account.id)
+  }
 }
 
 spec fn is_all_their_own(letter: Letter, night: Night) -> Bool {
@@ -73,10 +125,14 @@ fn recipients(night: Night, director: Email, sent: Map<Text, Sent>) -> List<Lett
     any letter in result { letter.to.key == record.to.key }
   }
 
+  claim any letter in result { letter.to.key == director.key }
+  claim every letter in result { letter.is_for_director == (letter.to.key == director.key) }
+
   var owed = letters.address(night.accounts, director)
   spec current = owed
   for _, record in sent {
     invariant every to, letter in owed { letter.to.key == to and is_all_their_own(letter, night) }
+    invariant every to, letter in owed { letter.is_for_director == (to == director.key) }
     invariant every to, letter in current { owed.get(to) is some(kept) and identical(kept, letter) }
     invariant every done, had in sent { _rest.has(done) or owed.has(had.to.key) }
 

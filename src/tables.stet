@@ -217,6 +217,19 @@ pub spec fn is_title_for(title: Str, id: Str) -> Bool {
     or title == "Calibrations for {id}, in seconds"
 }
 
+// Equal reports may have their tables and rows in different orders.
+pub proof fn equal_reports_say_the_same(a: Report, b: Report, night: Night) {
+  require b == a
+  claim if summarizes(a, night) { summarizes(b, night) }
+  claim every account in night.accounts {
+    if reports_on(a, night, account) { reports_on(b, night, account) }
+  }
+
+  prove every title, table in a {
+    b.get(title) is some(other) and every row: Text { other.rows.get(row) == table.rows.get(row) }
+  }
+}
+
 // Whatever the ids are, one proposal's tables can't take the place of another's.
 pub proof fn titles_differ(id: Str, other: Str) {
   claim if id != other {
