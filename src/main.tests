@@ -113,6 +113,28 @@ test "a correction goes to just the people it affects, and says what changed" wi
   })
 }
 
+test "each correction is the next version, even after one that wasn't confirmed" with scenarios {
+  with_night(() => {
+    expect run_command(command).exit_code == 0
+    correct("exposures.csv", "60,arc", "50,arc")
+    is_confirmed = each(true, false)
+    if not is_confirmed { set_peer("smtp", :drop) }
+    expect run_command(command).exit_code == if is_confirmed { 0 } else { 1 }
+
+    set_peer("smtp", :ok)
+    since = checkpoint()
+    correct("exposures.csv", "50,arc", "40,arc")
+    expect run_command(command).exit_code == 0
+    expect mail_counts(since) == [1, 1, 0]
+    expect mail_to(since, "ann@example.org")[0].starts_with("""
+      Corrected observing report for the night of 2027-01-06 (version 3)
+
+      What changed since version 2:
+        - Time for P3: Share of calibrations: Seconds was 50, now 40;
+      """)
+  })
+}
+
 test "a correction to one proposal reaches another whose share it moves" with scenarios {
   with_night(() => {
     expect run_command(command).exit_code == 0
@@ -210,6 +232,117 @@ test "a message that the relay never confirmed is only sent again on request" wi
     resend_all = everyone.map(address => "--resend {address}").join(" ")
     expect run_command("{command} {resend_all}").exit_code == 0
     expect mail_counts(since) == [1, 1, 1]
+  })
+}
+
+// Before each run, the logs and the director are set to one of a few states, so that a later run
+// often undoes a correction or repeats one.
+type Person = dir | ann | bo | cy
+type RelayState = working | never_confirms | refuses
+
+data Run {
+  is_flat_cut: Bool,
+  is_arc_cut: Bool,
+  director: Person,
+  holder_of_p2: Person,
+  relay: RelayState,
+  resend: Person?,
+}
+
+type Runs = List<Run> where it.size <= 6
+
+fn Person.address(self) -> Text { "{@name}@example.org" }
+
+// The facts that a person's report depends on. Everyone shares the flat, and P3 has the arc.
+fn Run.facts_for(self, person: Person) -> List<Text> {
+  var facts = List<Text>()
+  if person == @director {
+    facts.push("summary {@is_flat_cut} {@is_arc_cut} {@holder_of_p2}")
+  }
+
+  if person == :ann { facts.push("P1 and P3 {@is_flat_cut} {@is_arc_cut}") }
+  if person == @holder_of_p2 { facts.push("P2 {@is_flat_cut}") }
+  facts
+}
+
+fn Run.prepare(self) {
+  for (path, contents) in example_files() { write_file(path, contents) }
+  if @is_flat_cut { correct("exposures.csv", "100,flat", "90,flat") }
+  if @is_arc_cut { correct("exposures.csv", "60,arc", "50,arc") }
+  correct("schedule.csv", "bo@example.org", @holder_of_p2.address())
+  response: PeerResponse = match @relay {
+    :working => :ok
+    :never_confirms => :drop
+    :refuses => :status(550)
+  }
+
+  set_peer("smtp", response, optional: true)
+}
+
+data Told { facts: List<Text>, version: Int, is_confirmed: Bool }
+
+// What a person should be sent by this run, if anything.
+fn owed(run: Run, person: Person, last: Told?) -> Told? {
+  facts = run.facts_for(person)
+  is_confirmed = run.relay == :working
+  told = last
+    else return if facts.is_empty() { none } else { Told { facts, version: 1, is_confirmed } }
+  if told.facts != facts {
+    return Told { facts, version: told.version + 1, is_confirmed }
+  }
+
+  if not told.is_confirmed and run.resend == person { Told { ..told, is_confirmed } } else { none }
+}
+
+fn expect_mail_of(run: Run, person: Person, told: Told, text: Str) {
+  expect text.lines()[0]
+    == if told.version == 1 {
+      "Observing report for the night of 2027-01-06"
+    } else {
+      "Corrected observing report for the night of 2027-01-06 (version {told.version})"
+    }
+
+  expect text.contains("is withdrawn") == told.facts.is_empty()
+  expect text.contains("\nThe whole night\n") == (person == run.director)
+  expect text.contains("\nTime for P1\n") == (person == :ann)
+  expect text.contains("\nTime for P2\n") == (person == run.holder_of_p2)
+  expect text.contains("\nTime for P3\n") == (person == :ann)
+}
+
+test "any series of corrections and reruns matches a model of each inbox" (runs: Runs)
+    with scenarios {
+  with_night(() => {
+    var model = Map<Person, Told>()
+    for run in runs {
+      run.prepare()
+      var arguments = command.replace("dir@example.org", run.director.address())
+      if run.resend is some(person) and model.has(person) {
+        arguments.add(" --resend {person.address()}")
+      }
+
+      since = checkpoint()
+      exit_code = run_command(arguments).exit_code
+      var is_any_refused = false
+      for person in Person.all {
+        texts = mail_to(since, person.address())
+        told = owed(run, person, model.get(person)) else {
+          expect texts.is_empty()
+          continue
+        }
+
+        if run.relay == :refuses {
+          is_any_refused = true
+          continue
+        }
+
+        expect texts.size == 1
+        expect_mail_of(run, person, told, texts[0])
+        model[person] = told
+      }
+
+      is_done = not is_any_refused and model.all((_, told) => told.is_confirmed)
+      expect exit_code == if is_done { 0 } else { 1 }
+    }
   })
 }
 

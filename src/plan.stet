@@ -58,6 +58,13 @@ pub fn deliveries(
         and (last.is_confirmed or not resend.any(email => email.key == delivery.letter.to.key)))
   }
 
+  // A message follows on from that record, and so does the warning that one may not have arrived.
+  claim every delivery in result {
+    identical(delivery.earlier, sent.get(delivery.letter.to.key))
+  }
+
+  claim every delivery in result { follows(delivery.step, delivery.earlier, date) }
+
   recipients(night, director, sent).map(letter => {
     earlier: Sent? = copy sent.get(letter.to.key)
     may_resend = resend.any(email => email.key == letter.to.key)
@@ -70,6 +77,21 @@ pub fn deliveries(
 
     Delivery { letter, earlier, step }
   })
+}
+
+// The first message is version 1, a correction is one more than the last, and a repeat is exact.
+spec fn follows(step: Step, earlier: Sent?, date: time.Date) -> Bool {
+  last = earlier
+    else return step is :send(first)
+      and first.version == 1
+      and first.night == date
+      and first.changes.is_empty()
+  match step {
+    :send(message) if last.message.report == message.report => identical(message, last.message)
+    :send(message) => message.version == last.message.version + 1 and message.night == date
+    :up_to_date => last.is_confirmed
+    :in_doubt => not last.is_confirmed
+  }
 }
 
 spec fn is_report_for(contents: Report, reader: Email, night: Night, director: Email) -> Bool {
@@ -153,6 +175,8 @@ fn next_step(earlier: Sent?, night: time.Date, report: Report, may_resend: Bool)
 
   // A message that may not have arrived is never passed off as sent.
   claim if result is :up_to_date { earlier is some(sent) and sent.is_confirmed }
+
+  claim follows(result, earlier, night)
 
   last = earlier else return :send(Message { night, version: 1, report })
   if last.message.report != report {
