@@ -65,6 +65,9 @@ pub fn deliveries(
 
   claim every delivery in result { follows(delivery.step, delivery.earlier, date) }
 
+  // A correction names each table and row that differs from that record, and no other.
+  claim every delivery in result { says_what_changed(delivery.step, delivery.earlier) }
+
   recipients(night, director, sent).map(letter => {
     earlier: Sent? = copy sent.get(letter.to.key)
     may_resend = resend.any(email => email.key == letter.to.key)
@@ -92,6 +95,16 @@ spec fn follows(step: Step, earlier: Sent?, date: time.Date) -> Bool {
     :up_to_date => last.is_confirmed
     :in_doubt => not last.is_confirmed
   }
+}
+
+spec fn says_what_changed(step: Step, earlier: Sent?) -> Bool {
+  :send(message) = step else return true
+  last = earlier else return true
+  last.message.report == message.report
+    or (changes.names_every_change(message.changes, last.message.report, message.report)
+      and every line in message.changes {
+        changes.is_a_change(line, last.message.report, message.report)
+      })
 }
 
 spec fn is_report_for(contents: Report, reader: Email, night: Night, director: Email) -> Bool {
@@ -177,6 +190,7 @@ fn next_step(earlier: Sent?, night: time.Date, report: Report, may_resend: Bool)
   claim if result is :up_to_date { earlier is some(sent) and sent.is_confirmed }
 
   claim follows(result, earlier, night)
+  claim says_what_changed(result, earlier)
 
   last = earlier else return :send(Message { night, version: 1, report })
   if last.message.report != report {
