@@ -153,6 +153,9 @@ fn describe_row(headings: [Text], cells: [Text]) -> Text {
   List.filled_by(cells.size, at => "{headings[at + 1]} {shown(cells[at])}").join("; ")
 }
 
-fn shown(cell: Str) -> Str {
-  if cell.is_empty() { "blank" } else { cell }
+// A setup may itself be called blank.
+table shown(cell: Str) -> Str {
+  ""      => "blank"
+  "blank" => `"blank"`
+  else    => cell
 }

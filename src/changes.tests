@@ -12,6 +12,11 @@ test "rows that were changed, added and removed" {
   ]
 }
 
+test "a cell that says blank isn't confused with an empty one" {
+  expect between(frames([("a", ["", "dark", "5"])]), frames([("a", ["blank", "dark", "5"])]))
+    == [`Frames: a: Setup was blank, now "blank"`]
+}
+
 test "a whole table takes one line" {
   expect between(Map(), frames([("a", ["r", "flat", "5"])])) == ["Frames: added"]
   expect between(frames([]), Map()) == ["Frames: removed"]
