@@ -16,6 +16,10 @@ pub data Damaged { name: Text, reason: Text }
 
 // Returns the records by their addresses' keys.
 pub fn load(folder: Path) -> Map<Text, Sent> {
+  claim if succeeds {
+    every key, sent in result { sent.to.key == key }
+  }
+
   names = io.list_names("{folder}/sent") catch io.Error { reason: :missing, .. } { return Map() }
   var records = Map<Text, Sent>()
   for name in names {

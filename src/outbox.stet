@@ -33,6 +33,21 @@ pub fn Outbox.new(folder: Path, sender: Email, use_tls: Bool) -> Outbox {
 }
 
 pub fn Outbox.deliver(edit self, delivery: Delivery) -> Outcome {
+  // The relay is offered the planned message, once at most, and for its own reader alone.
+  claim mail.try_send_smtp_if.calls.size <= 1
+  claim never uses network except [mail.try_send_smtp_if]
+  claim before mail.try_send_smtp_if(_, _, offered) {
+    delivery.step is :send(message)
+      and offered.text == message.text()
+      and offered.to.map(mailbox => mailbox.address) == [delivery.letter.to.address]
+      and offered.cc.is_empty()
+      and offered.bcc.is_empty()
+  }
+
+  // Nobody is reported as having their message unless the relay took it.
+  claim if result is :sent { mail.try_send_smtp_if returned :done(_) }
+  claim (result is :up_to_date) == (delivery.step is :up_to_date)
+
   match delivery.step {
     :up_to_date => :up_to_date
     :in_doubt => :unconfirmed("an earlier run has no record of the relay's answer")
