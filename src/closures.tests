@@ -35,6 +35,27 @@ test "a row that's cut short is refused" {
   expect parse("start,end,reason\n2027-01-06T22:00:00Z\n") fails BadLine { line: 2, .. }
 }
 
+const wind = "1970-01-01T00:00:10Z,1970-01-01T00:01:00Z,wind"
+
+test "a row with a cell too many is refused" {
+  expect mistake_in("start,end,reason\n{wind},rain\n")
+    == "2: a row has a different number of cells than the header"
+}
+
+test "a column can't be named twice" {
+  expect mistake_in("start,end,reason,End\n") == "1: two columns have the same name"
+}
+
+test "an empty row is ignored, however many cells it has" {
+  empty = each("", "  ", ",", ",,", " , ,,,")
+  expect parse("start,end,reason\n{empty}\n{wind}\n{empty}\n")
+    == [Closure { span: Span { start: 10, end: 60 }, reason: "wind" }]
+}
+
+test "a byte-order mark isn't part of the first column's name" {
+  expect parse("\u{feff}start,end,reason\n{wind}\n").size == 1
+}
+
 test "an offset can't take a time outside the years 0 to 9999" {
   time = each("0000-01-01T00:00:00+01:00", "9999-12-31T23:59:59-01:00")
   expect parse("start,end,reason\n{time},{time},wind\n") fails BadLine { line: 2, .. }

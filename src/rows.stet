@@ -15,22 +15,26 @@ pub fn read(text: Str, columns: [Str]) -> List<Row> {
 }
 
 fn read_csv(text: Str, columns: [Str]) -> List<Row> {
-  var reader = csv.named_reader(text, ',')
-  reader.rename_columns(name => name.trim().lower_ascii())
-  for column in columns {
-    if not reader.names.has(column) {
-      fail BadLine { line: 1, message: "there's no column called {column}" }
-    }
-  }
+  var header = csv.named_reader(text, ',')
+  header.rename_columns(name => name.trim().lower_ascii())
+  positions = columns.map(column => header.names.find(column)
+    else fail BadLine { line: 1, message: "there's no column called {column}" })
 
+  // A named reader would refuse an empty row that isn't as wide as the header.
+  var reader = csv.reader(text, ',')
+  _ = reader.next()  // Skips the header.
   var rows = List<Row>()
   while reader.next() {
     // A spreadsheet writes an empty row as commas.
     if reader.row.all(cell => cell.is_blank()) { continue }
 
     var row = Row { line: reader.line, cells: Map() }
-    for column in columns {
-      cell = reader.get(column) else panic("every row has each column of the header")
+    if reader.row.size != header.names.size {
+      fail row.mistake("{csv.ErrorKind.wrong_cell_count.message()}")
+    }
+
+    for at, column in columns {
+      cell = reader.row[positions[at]]
       if cell.trim().char_list().any(c => c.is_unsafe_to_print()) {
         fail row.mistake("{column} has a control character")
       }
