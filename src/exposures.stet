@@ -19,11 +19,24 @@ pub spec fn is_all_scheduled(exposures: [Exposure], schedule: Schedule) -> Bool 
   }
 }
 
+spec fn has_no_overlap(exposures: [Exposure]) -> Bool {
+  every j, b in exposures {
+    every i in 0..j {
+      a = exposures[i]
+      a.setup.instrument != b.setup.instrument
+        or max(a.span.start, b.span.start) >= min(a.span.end, b.span.end)
+    }
+  }
+}
+
 // Returns the exposures in order of time, whatever the order of the rows.
 pub fn parse(text: Str, schedule: Schedule) -> List<Exposure> {
   // No exposure can hide another in a report, or be charged to a proposal that gets no report.
   claim if succeeds { result.all_distinct(exposure => exposure.id) }
   claim if succeeds { is_all_scheduled(result, schedule) }
+
+  // No second of an instrument's time can be charged for two exposures.
+  claim if succeeds { has_no_overlap(result) }
 
   var exposures = List<Exposure>(), lines = Map<Text, Int>()
   for row in rows.read(text, [
@@ -89,8 +102,16 @@ fn read_purpose(row: Row, setup: Setup, schedule: Schedule) -> Purpose {
 
 // Returns the ids of two exposures that would charge for the same second of one instrument.
 fn first_overlap(by_start: [Exposure]) -> (Text, Text)? {
+  claim if result is none { has_no_overlap(by_start) }
+
   var latest = Map<Text, Exposure>()
-  for exposure in by_start {
+  for at, exposure in by_start {
+    invariant has_no_overlap(by_start[..at])
+    invariant every done in by_start[..at] {
+      done.span.seconds() == 0
+        or (latest.get(done.setup.instrument) is some(last) and done.span.end <= last.span.end)
+    }
+
     if exposure.span.seconds() == 0 { continue }
     if latest.get(exposure.setup.instrument) is some(earlier)
         and exposure.span.start < earlier.span.end {

@@ -1,4 +1,5 @@
 import ./schedule as schedules
+import ./spans { format_instant }
 
 const ten_pm = "2027-01-06T22:00:00Z"
 
@@ -45,4 +46,57 @@ table Mistake      | row: Str                                | message: Str {
 test "a mistake is reported with its line" {
   mistake = each(Mistake.all)
   expect mistake_in("e1,{ten_pm},60,science,CAM,r,P1\n{mistake.row}") == "3: {mistake.message}"
+}
+
+// Setups that differ only in their capitals, or are blank, are each a setup of their own.
+table Optics | instrument: Str | setup_name: Str {
+  lower      | "CAM"           | "r"
+  upper      | "CAM"           | "R"
+  blank      | "CAM"           | ""
+  other      | "cam"           | "r"
+}
+
+type Start = Int where 0 <= it <= 30
+type Length = Int where 0 <= it <= 4
+data Shot { start: Start, length: Length, optics: Optics, kind: FrameType? }
+type Shots = List<Shot> where it.size <= 6
+
+fn Shot.is_exposing(self, instrument: Str, second: Int) -> Bool {
+  @optics.instrument == instrument and @start <= second < @start + @length
+}
+
+fn has_clash(shots: [Shot]) -> Bool {
+  for second in 0..35 {
+    for instrument in ["CAM", "cam"] {
+      if shots.count(shot => shot.is_exposing(instrument, second)) > 1 { return true }
+    }
+  }
+
+  false
+}
+
+test "a log is read as it was written, unless it breaks a rule" (shots: Shots) {
+  var lines = "", expected = List<Exposure>()
+  for at, shot in shots {
+    optics = shot.optics
+    type_name = shot.kind?.name else "science"
+    lines.add("e{at},{format_instant(shot.start)},{shot.length},{type_name},")
+    lines.add("{optics.instrument},{optics.setup_name},P1\n")
+    expected.push(Exposure {
+      id: "e{at}",
+      span: Span { start: shot.start, end: shot.start + shot.length },
+      setup: Setup { instrument: optics.instrument, name: optics.setup_name },
+      purpose: if shot.kind is some(kind) { :calibration(kind) } else { :science("P1") },
+    })
+  }
+
+  if has_clash(shots) or shots.any(shot => shot.kind is none and shot.optics is :other) {
+    expect parse_rows(lines) fails BadLine { .. }
+  } else {
+    expect parse_rows(lines) == expected.sorted_by(exposure => exposure.span.start)
+  }
+}
+
+test "an exposure may last a whole day" {
+  expect parse_rows("e1,{ten_pm},86400,dark,CAM,,")[0].span.seconds() == 86_400
 }
