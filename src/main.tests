@@ -1,8 +1,10 @@
 // These tests run the real main on a simulated machine, which has the example night in night/.
+import codec
+import sha256
 import tasks
 import server/scenarios {
   CommandResult, read_file, remove_file, run_command, write_file, checkpoint, mail_relay_address,
-  set_peer, Checkpoint, PeerResponse,
+  set_peer, set_disk_fault, start_command, wait, Checkpoint, PeerResponse,
 }
 
 const schedule_csv: [u8] = embed "../example/schedule.csv"
@@ -57,6 +59,7 @@ test "each person is mailed once, and the summary is printed" with scenarios {
 
     expect since.outgoing_calls("MAIL").map(call => call.header("subject"))
       == List.filled(3, "Observing report for the night of 2027-01-06")
+    expect since.outgoing_calls("MAIL").all(call => call.header("from") == "night@example.org")
     expect mail_counts(since) == [1, 1, 1]
     expect mail_to(since, "ann@example.org") == [ann_text.utf8_lossy()]
     expect mail_to(since, "dir@example.org")[0].ends_with(summary)
@@ -362,6 +365,34 @@ test "two runs at once mail each person once" with scenarios {
   })
 }
 
+test "a run that waits for another reads the logs as they are when its turn comes" with scenarios {
+  with_night(() => {
+    since = checkpoint()
+    set_peer("smtp", :slow(2s))
+    first = start_command(command)
+    wait(1s)
+    second = start_command(command)
+    wait(1s)
+    correct("exposures.csv", "60,arc", "50,arc")
+    expect first.wait_for_exit(1m) == 0 and second.wait_for_exit(1m) == 0
+    expect mail_counts(since) == [2, 2, 1]
+    expect mail_to(since, "ann@example.org")[1].contains("e6: Duration was 60, now 50;")
+  })
+}
+
+test "nothing is mailed that can't be recorded first" with scenarios {
+  with_night(() => {
+    since = checkpoint()
+    set_disk_fault(:full)
+    expect run_command(command).exit_code == 1
+    expect mail_counts(since) == [0, 0, 0]
+
+    set_disk_fault(:ok)
+    expect run_command(command).exit_code == 0
+    expect mail_counts(since) == [1, 1, 1]
+  })
+}
+
 // Runs the command with kills, power cuts and a failing disk and network, and then once more.
 fn expect_one_mail_despite_faults() {
   since = checkpoint()
@@ -398,6 +429,42 @@ test "a damaged record stops the run before any mail" with scenarios {
   })
 }
 
+test "a record under another name stops the run before any mail" with scenarios {
+  with_night(() => {
+    expect run_command(command).exit_code == 0
+    name = "{codec.hex(sha256.sha256("ann@example.org"))}.json"
+    write_file(
+      "night/sent/copy.json",
+      read_file("night/sent/{name}") else panic("Ann has a record"),
+    )
+    correct("exposures.csv", "100,flat", "90,flat")
+    since = checkpoint()
+    expect run_command(command) == refusal("sent/copy.json is damaged: it has been renamed")
+    expect mail_counts(since) == [0, 0, 0]
+  })
+}
+
+test "a mistake in the options stops the run before any mail" with scenarios {
+  with_night(() => {
+    since = checkpoint()
+    (right, wrong) = each(("01-06", "02-30"), ("dir@example.org", "dir"), ("--from", "--form"))
+    expect run_command(command.replace(right, wrong)).exit_code == 2
+    expect mail_counts(since) == [0, 0, 0]
+  })
+}
+
+test "a login is only used for the relay that it names" with scenarios {
+  relay = mail_relay_address("smtp")
+  is_for_relay = each(true, false)
+  host = if is_for_relay { relay.cut(':').0 } else { "elsewhere.example" }
+  settings: [Str] = ["SMTP={relay}", "SMTP_LOGIN=night:secret@{host}"]
+  scenarios.run(main, autostart: false, settings: settings, files: example_files(), () => {
+    since = checkpoint()
+    expect run_command(command).exit_code == if is_for_relay { 0 } else { 2 }
+    expect mail_counts(since) == if is_for_relay { [1, 1, 1] } else { [0, 0, 0] }
+  })
+}
+
 test "the relay has to be named" with scenarios {
   setting = each("OTHER=1", "SMTP=", "SMTP=log")
   scenarios.run(main, autostart: false, settings: [setting], files: example_files(), () => {
@@ -414,6 +481,31 @@ test "a dry run prints one message for each person" with scenarios {
       == ["To: dir@example.org", "To: ann@example.org", "To: bo@example.org"]
     expect printed.contains("To: ann@example.org\n{ann_text.utf8_lossy()}\nTo: bo")
     expect mail_counts(since) == [0, 0, 0]
+  })
+}
+
+test "a dry run says who is up to date, and doesn't use up a correction" with scenarios {
+  with_night(() => {
+    set_peer("smtp", :drop)
+    expect run_command(command).exit_code == 1
+    set_peer("smtp", :ok)
+    expect run_command("{command} --resend bo@example.org").exit_code == 1
+
+    since = checkpoint()
+    expect run_command("{command} --dry-run") == CommandResult {
+      stdout: """
+        dir@example.org: may have been sent, and nothing has changed
+        ann@example.org: may have been sent, and nothing has changed
+        bo@example.org: already sent, and nothing has changed
+
+        """,
+    }
+
+    correct("exposures.csv", "60,arc", "50,arc")
+    printed = run_command("{command} --dry-run").stdout
+    expect run_command(command).exit_code == 0
+    expect mail_counts(since) == [1, 1, 0]
+    expect printed.contains("To: ann@example.org\n{mail_to(since, "ann@example.org")[0]}")
   })
 }
 

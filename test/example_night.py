@@ -9,6 +9,18 @@ here = Path(__file__).parent
 shutil.copytree(here.parent / "example", "night")
 relay = Relay()
 
+# This relay has no TLS, so it gets nothing unless the user allows that.
+result, mails = relay.run("night", options=[])
+assert (result.returncode, mails) == (1, []), result.stderr
+assert result.stderr.count("STARTTLS") == 3, result.stderr
+
+# Once the relay itself is at fault, the remaining messages wait for a rerun.
+relay.greeting = "421 too busy"
+result, mails = relay.run("night")
+assert (result.returncode, mails, relay.connections) == (1, [], 1), result.stderr
+assert result.stderr.count(": not sent: ") == 3, result.stderr
+relay.greeting = "220 test relay"
+
 result, mails = relay.run("night")
 assert result.returncode == 0, result.stderr
 assert result.stdout.startswith((here / "expected/summary.txt").read_text()), result.stdout

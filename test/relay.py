@@ -12,7 +12,8 @@ class Session(socketserver.StreamRequestHandler):
         self.wfile.write(line.encode() + b"\r\n")
 
     def handle(self):
-        self.reply("220 test relay")
+        self.server.connections += 1
+        self.reply(self.server.greeting)
         for line in self.rfile:
             verb = line[:4].upper()
             if verb == b"RCPT":
@@ -43,13 +44,14 @@ class Relay(socketserver.TCPServer):
     def __init__(self):
         super().__init__(("127.0.0.1", 0), Session)
         self.refused = []  # Mail to these is refused at the last moment, once it has all arrived.
+        self.greeting = "220 test relay"
         threading.Thread(target=self.serve_forever, daemon=True).start()
 
-    def run(self, folder, *options):
+    def run(self, folder, options=("--no-tls",)):
         """Runs the program, and returns its result and the (recipient, text) of each new mail."""
-        self.mails = []
+        self.mails, self.connections = [], 0
         result = subprocess.run(
-            [os.environ["PROGRAM"], folder, "--night", "2027-01-06", "--no-tls", *options,
+            [os.environ["PROGRAM"], folder, "--night", "2027-01-06", *options,
              "--from", "night@example.org", "--director", "dir@example.org"],
             env={**os.environ, "SMTP": f"127.0.0.1:{self.server_address[1]}"},
             capture_output=True, text=True, timeout=300)
