@@ -59,6 +59,8 @@ test "each person is mailed once, and the summary is printed" with scenarios {
 
     expect since.outgoing_calls("MAIL").map(call => call.header("subject"))
       == List.filled(3, "Observing report for the night of 2027-01-06")
+    expect since.outgoing_calls("MAIL").map(call => call.header("to"))
+      == ["dir@example.org", "Ann Okafor <ann@example.org>", "Bo Lindqvist <bo@example.org>"]
     expect since.outgoing_calls("MAIL").all(call => call.header("from") == "night@example.org")
     expect mail_counts(since) == [1, 1, 1]
     expect mail_to(since, "ann@example.org") == [ann_text.utf8_lossy()]
@@ -127,7 +129,9 @@ test "each correction is the next version, even after one that wasn't confirmed"
     set_peer("smtp", :ok)
     since = checkpoint()
     correct("exposures.csv", "50,arc", "40,arc")
-    expect run_command(command).exit_code == 0
+    result = run_command(command)
+    expect result.exit_code == 0
+    expect result.stdout.contains("What changed for ann@example.org:\n  - Time for P3: ")
     expect mail_counts(since) == [1, 1, 0]
     expect mail_to(since, "ann@example.org")[0].starts_with("""
       Corrected observing report for the night of 2027-01-06 (version 3)

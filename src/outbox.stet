@@ -48,6 +48,19 @@ pub fn Outbox.deliver(edit self, delivery: Delivery) -> Outcome {
   claim if result is :sent { mail.try_send_smtp_if returned :done(_) }
   claim (result is :up_to_date) == (delivery.step is :up_to_date)
 
+  // The record says what was sent. If the relay refuses, it goes back to what it was.
+  claim if result is :sent {
+    delivery.step is :send(message)
+      and last history.save(_, record) returned _
+      and record.is_confirmed
+      and record.to.key == delivery.letter.to.key
+      and identical(record.message, message)
+  }
+
+  claim before history.restore(_, to, record) {
+    to.key == delivery.letter.to.key and identical(record, delivery.earlier)
+  }
+
   match delivery.step {
     :up_to_date => :up_to_date
     :in_doubt => :unconfirmed("an earlier run has no record of the relay's answer")
