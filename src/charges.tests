@@ -27,6 +27,10 @@ test "science is lost only if the dome was closed for all of it" {
     == [(100, 0, false), (60, 40, false), (0, 100, true)]
 }
 
+test "one open second is enough to be science" {
+  expect not charge([taken(0, 100, :science("A"))], closed_from(1, 100)).observations[0].is_lost()
+}
+
 test "a frame is shared by the open seconds that it served, even if it was taken in a closure" {
   charges = charge(
     [

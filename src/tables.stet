@@ -12,6 +12,16 @@ spec fn has_figure(table: Table, row: Str, cell: Int, amount: Int) -> Bool {
     and cells[cell].bytes == signed_decimal(amount)
 }
 
+// An exposure is classed as lost only if the dome was closed for all of it.
+spec fn shows_exposure(table: Table, seen: Observation) -> Bool {
+  class = if seen.lost > 0 and seen.science == 0 { "lost" } else { "science" }
+  table.rows.get(seen.exposure.id) is some(cells)
+    and cells.size > 3
+    and cells[3] == class
+    and has_figure(table, seen.exposure.id, 4, seen.science)
+    and has_figure(table, seen.exposure.id, 5, seen.lost)
+}
+
 spec fn shows_night_totals(table: Table, night: Night) -> Bool {
   has_figure(table, "Science", 0, night.accounts.sum(account => account.science))
     and has_figure(
@@ -50,10 +60,7 @@ spec fn lists_proposals(table: Table, night: Night) -> Bool {
 }
 
 spec fn lists_all_exposures(table: Table, night: Night) -> Bool {
-  every seen in night.observations {
-    has_figure(table, seen.exposure.id, 4, seen.science)
-      and has_figure(table, seen.exposure.id, 5, seen.lost)
-  }
+  every seen in night.observations { shows_exposure(table, seen) }
 }
 
 spec fn lists_all_calibrations(table: Table, night: Night) -> Bool {
@@ -182,10 +189,7 @@ spec fn shows_totals(table: Table, account: Account) -> Bool {
 // There's a row for each of the proposal's exposures, and no other.
 spec fn lists_exposures(table: Table, night: Night, id: Str) -> Bool {
   (every seen in night.observations {
-    if seen.proposal == id {
-      has_figure(table, seen.exposure.id, 4, seen.science)
-        and has_figure(table, seen.exposure.id, 5, seen.lost)
-    }
+    if seen.proposal == id { shows_exposure(table, seen) }
   })
     and every row, _ in table.rows {
       any seen in night.observations { seen.exposure.id == row and seen.proposal == id }
