@@ -1,4 +1,5 @@
 import ./rows { BadLine }
+import ./spans { format_instant }
 
 fn mistake_in(text: Str) -> Text {
   _ = parse(text) catch e { return "{e.line}: {e.message}" }
@@ -59,4 +60,11 @@ test "a byte-order mark isn't part of the first column's name" {
 test "an offset can't take a time outside the years 0 to 9999" {
   time = each("0000-01-01T00:00:00+01:00", "9999-12-31T23:59:59-01:00")
   expect parse("start,end,reason\n{time},{time},wind\n") fails BadLine { line: 2, .. }
+}
+
+test "every closure is read as it was written, whatever its reason" (spans: List<Span>) {
+  reason = each("wind", "humidity", "rain", "Power cut", `"gusts", then ice`)
+  quoted = `"` + reason.replace(`"`, `""`) + `"`
+  lines = spans.map(span => "{format_instant(span.start)},{format_instant(span.end)},{quoted}\n")
+  expect parse("start,end,reason\n{lines.join("")}") == spans.map(span => Closure { span, reason })
 }

@@ -1,3 +1,5 @@
+import ./spans { format_instant }
+
 const header = "proposal,investigator,email,instrument,start,end,allocation"
 const block = "2027-01-06T22:00:00Z,2027-01-06T23:00:00Z"
 
@@ -32,4 +34,31 @@ test "a mistake is reported with its line" {
   mistake = each(Mistake.all)
   text = "{header}\nP1,Ann,ann@x.org,CAM,{block},60\n{mistake.row}\n"
   expect mistake_in(text) == "3: {mistake.message}"
+}
+
+// Two of these ids differ only in their capitals.
+table Id | text: Str | allocation: Int {
+  upper  | "P1"      | 3600
+  lower  | "p1"      | 0
+  other  | "P2"      | -5
+}
+
+type Instrument = cam | spec
+
+test "a schedule is read as it was written" (written: List<(Id, Instrument, Span)>) {
+  lines = written.map(((id, instrument, span)) => {
+    times = "{format_instant(span.start)},{format_instant(span.end)}"
+    "{id.text},Dr {id},{id}@x.org,{instrument},{times},{id.allocation}\n"
+  })
+
+  schedule = parse("{header}\n{lines.join("")}")
+
+  expect schedule.size == Id.all.count(id => written.any(row => row.0 == id))
+  for id, own in written.group_by(row => row.0) {
+    proposal = schedule[id.text]
+    expect (proposal.investigator, proposal.email.key, proposal.allocation)
+      == ("Dr {id}", "{id}@x.org", id.allocation)
+    expect proposal.blocks
+      == own.map(((_, instrument, span)) => Block { instrument: instrument.name, span })
+  }
 }
