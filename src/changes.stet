@@ -54,7 +54,6 @@ pub fn between(before: Report, after: Report) -> List<Text> {
 
   var lines = List<Text>()
   for title, table in after {
-    invariant every line in lines { is_a_change(line, before, after) }
     invariant every done, now in after {
       _rest.has(done)
         or if before.get(done) is some(was) {
@@ -72,17 +71,12 @@ pub fn between(before: Report, after: Report) -> List<Text> {
   }
 
   for title, _ in before {
-    invariant every line in lines { is_a_change(line, before, after) }
     invariant every done, now in after {
       if before.get(done) is some(was) {
         names_every_row(lines, "{done}: ", was, now)
       } else {
         lines.has("{done}: added")
       }
-    }
-
-    invariant every done, _ in before {
-      _rest.has(done) or after.has(done) or lines.has("{done}: removed")
     }
 
     if not after.has(title) { lines.push("{title}: removed") }
@@ -119,7 +113,6 @@ fn in_table(prefix: Str, before: Table, after: Table) -> List<Text> {
   }
 
   for name, cells in before.rows {
-    invariant every line in lines { is_true_of_table(line, prefix, before, after) }
     invariant every done, now in after.rows {
       before.rows.get(done) == now or any line in lines { line.starts_with("{prefix}{done}: ") }
     }

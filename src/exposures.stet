@@ -106,7 +106,6 @@ fn first_overlap(by_start: [Exposure]) -> (Text, Text)? {
 
   var latest = Map<Text, Exposure>()
   for at, exposure in by_start {
-    invariant has_no_overlap(by_start[..at])
     invariant every done in by_start[..at] {
       done.span.seconds() == 0
         or (latest.get(done.setup.instrument) is some(last) and done.span.end <= last.span.end)

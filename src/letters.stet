@@ -85,15 +85,5 @@ fn add_tables(edit contents: Report, more: Report) {
     identical(contents.get(title), more.get(title) else (old contents).get(title))
   }
 
-  for title, table in more {
-    invariant every other: Text {
-      is_added = more.has(other) and not _rest.has(other)
-      identical(
-        contents.get(other),
-        if is_added { more.get(other) } else { (old contents).get(other) },
-      )
-    }
-
-    contents[title] = table
-  }
+  for title, table in more { contents[title] = table }
 }

@@ -73,7 +73,6 @@ pub fn deliveries(
     may_resend = resend.any(email => email.key == letter.to.key)
     contents = letter.report(night)
     step = next_step(earlier, date, contents, may_resend)
-    prove is_report_for(contents, letter.to, night, director)
     proof if step is :send(message) {
       equal_report_is_for_them(contents, message.report, letter.to, night, director)
     }

@@ -1,6 +1,7 @@
 // Why the accounts add up to the whole night.
 part of night
 
+// A proposal only has a share of a frame that served its science, and no share is negative.
 proof fn pays_only_with_science(charged: charges.Charges, id: Text) {
   require every frame in charged.frames {
     frame.is_paid_by_those_served(charged.observations)
@@ -9,24 +10,9 @@ proof fn pays_only_with_science(charged: charges.Charges, id: Text) {
 
   claim own_science(charged.observations, id) >= 0 and own_shares(charged.frames, id) >= 0
   claim own_science(charged.observations, id) > 0 or own_shares(charged.frames, id) == 0
-
-  prove every frame in charged.frames {
-    charges.science_of(charged.observations, frame.exposure.setup, id)
-      <= own_science(charged.observations, id)
-  }
-
-  prove every frame in charged.frames { (frame.shares.get(id) else 0) >= 0 }
 }
 
-// An amount that belongs to one id is counted once in a sum over the accounts.
-proof fn counted_once(accounts: [Account], id: Text, amount: Int) {
-  require accounts.all_distinct(account => account.id)
-  claim accounts.sum(account => if account.id == id { amount } else { 0 })
-    == if (any account in accounts { account.id == id }) { amount } else { 0 }
-
-  if accounts.size > 0 { counted_once(accounts[..accounts.size - 1], id, amount) }
-}
-
+// Each exposure's science is in exactly one account.
 proof fn science_is_all_in_accounts(accounts: [Account], observations: [Observation]) {
   require accounts.all_distinct(account => account.id)
   require every seen in observations {
@@ -35,13 +21,6 @@ proof fn science_is_all_in_accounts(accounts: [Account], observations: [Observat
 
   claim accounts.sum(account => own_science(observations, account.id))
     == observations.sum(seen => seen.science)
-
-  prove every seen in observations {
-    seen.science
-      == accounts.sum(account => if seen.proposal == account.id { seen.science } else { 0 })
-  } by {
-    counted_once(accounts, seen.proposal, seen.science)
-  }
 
   sum_by_rows_or_columns(
     accounts,
@@ -52,6 +31,7 @@ proof fn science_is_all_in_accounts(accounts: [Account], observations: [Observat
   )
 }
 
+// Each share of one frame is in exactly one account.
 proof fn frame_is_all_in_accounts(accounts: [Account], shares: Map<Text, Int>) {
   require accounts.all_distinct(account => account.id)
   require every id, _ in shares {
@@ -61,16 +41,6 @@ proof fn frame_is_all_in_accounts(accounts: [Account], shares: Map<Text, Int>) {
   claim accounts.sum(account => shares.get(account.id) else 0) == maps.sum(shares, share => share)
 
   entries = shares.entry_list()
-  prove every entry in entries {
-    entry.value == accounts.sum(account => if entry.key == account.id { entry.value } else { 0 })
-  } by {
-    counted_once(accounts, entry.key, entry.value)
-  }
-
-  prove every account in accounts {
-    (shares.get(account.id) else 0)
-      == entries.sum(entry => if entry.key == account.id { entry.value } else { 0 })
-  }
 
   sum_by_rows_or_columns(
     accounts,
@@ -81,6 +51,7 @@ proof fn frame_is_all_in_accounts(accounts: [Account], shares: Map<Text, Int>) {
   )
 }
 
+// So the accounts hold all of the calibration time that the observatory doesn't pay for.
 proof fn shares_are_all_in_accounts(accounts: [Account], charged: charges.Charges) {
   require accounts.all_distinct(account => account.id)
   require every seen in charged.observations {
@@ -98,10 +69,6 @@ proof fn shares_are_all_in_accounts(accounts: [Account], charged: charges.Charge
     frame.exposure.span.seconds() - frame.observatory
       == accounts.sum(account => frame.shares.get(account.id) else 0)
   } by {
-    prove every id, _ in frame.shares {
-      any seen in charged.observations { seen.proposal == id }
-    }
-
     frame_is_all_in_accounts(accounts, frame.shares)
   }
 
@@ -114,6 +81,7 @@ proof fn shares_are_all_in_accounts(accounts: [Account], charged: charges.Charge
   )
 }
 
+// Each exposure is either an observation or a frame.
 proof fn exposures_are_all_classified(exposures: [Exposure], charged: charges.Charges) {
   require charged.observations.map(seen => seen.exposure)
     == exposures.filter(exposure => exposure.purpose is :science(_))
@@ -123,33 +91,13 @@ proof fn exposures_are_all_classified(exposures: [Exposure], charged: charges.Ch
     == charged.observations.sum(seen => seen.exposure.span.seconds())
       + charged.frames.sum(frame => frame.exposure.span.seconds())
 
-  filter_sum(
-    exposures,
-    exposure => exposure.purpose is :science(_),
-    exposure => exposure.span.seconds(),
-  )
-  filter_sum(
-    exposures,
-    exposure => exposure.purpose is :calibration(_),
-    exposure => exposure.span.seconds(),
-  )
   prove charged.observations.map(seen => seen.exposure).sum(exposure => exposure.span.seconds())
     == charged.observations.sum(seen => seen.exposure.span.seconds())
   prove charged.frames.map(frame => frame.exposure).sum(exposure => exposure.span.seconds())
     == charged.frames.sum(frame => frame.exposure.span.seconds())
-  prove exposures.sum(exposure => exposure.span.seconds())
-    == exposures.sum(exposure => if exposure.purpose is :science(_) {
-      exposure.span.seconds()
-    } else {
-      0
-    })
-      + exposures.sum(exposure => if exposure.purpose is :calibration(_) {
-        exposure.span.seconds()
-      } else {
-        0
-      })
 }
 
+// Puts those together.
 proof fn night_adds_up(accounts: [Account], charged: charges.Charges, exposures: [Exposure]) {
   require accounts.all_distinct(account => account.id)
   require every seen in charged.observations {
@@ -184,9 +132,4 @@ proof fn night_adds_up(accounts: [Account], charged: charges.Charges, exposures:
   prove accounts.sum(account => account.science + account.calibration)
     == accounts.sum(account => own_science(charged.observations, account.id))
       + accounts.sum(account => own_shares(charged.frames, account.id))
-  prove charged.observations.sum(seen => seen.exposure.span.seconds())
-    == charged.observations.sum(seen => seen.science) + charged.observations.sum(seen => seen.lost)
-  prove charged.frames.sum(frame => frame.exposure.span.seconds())
-    == charged.frames.sum(frame => frame.exposure.span.seconds() - frame.observatory)
-      + charged.frames.sum(frame => frame.observatory)
 }
