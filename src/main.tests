@@ -142,6 +142,22 @@ test "each correction is the next version, even after one that wasn't confirmed"
   })
 }
 
+test "what an unconfirmed correction changed isn't lost to the next one" with scenarios {
+  with_night(() => {
+    expect run_command(command).exit_code == 0
+    correct("exposures.csv", "60,arc", "50,arc")
+    set_peer("smtp", :drop)
+    expect run_command(command).exit_code == 1
+
+    set_peer("smtp", :ok)
+    since = checkpoint()
+    correct("exposures.csv", "100,flat", "90,flat")
+    expect run_command(command).exit_code == 0
+    expect mail_to(since, "ann@example.org")[0].contains("e1: Duration was 100, now 90;")
+    expect mail_to(since, "ann@example.org")[0].contains("e6: Duration was 60, now 50;")
+  })
+}
+
 test "a correction to one proposal reaches another whose share it moves" with scenarios {
   with_night(() => {
     expect run_command(command).exit_code == 0
