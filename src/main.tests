@@ -302,17 +302,15 @@ fn Run.prepare(self) {
   set_peer("smtp", response, optional: true)
 }
 
-data Told { facts: List<Text>, version: Int, is_confirmed: Bool }
+data Told { logs: Run, facts: List<Text>, version: Int, is_confirmed: Bool }
 
 // What a person should be sent by this run, if anything.
 fn owed(run: Run, person: Person, last: Told?) -> Told? {
   facts = run.facts_for(person)
   is_confirmed = run.relay == :working
-  told = last
-    else return if facts.is_empty() { none } else { Told { facts, version: 1, is_confirmed } }
-  if told.facts != facts {
-    return Told { facts, version: told.version + 1, is_confirmed }
-  }
+  first = Told { logs: run, facts, version: 1, is_confirmed }
+  told = last else return if facts.is_empty() { none } else { first }
+  if told.facts != facts { return Told { ..first, version: told.version + 1 } }
 
   if not told.is_confirmed and run.resend == person { Told { ..told, is_confirmed } } else { none }
 }
@@ -332,10 +330,33 @@ fn expect_mail_of(run: Run, person: Person, told: Told, text: Str) {
   expect text.contains("\nTime for P3\n") == (person == :ann)
 }
 
+// Whichever message was the last to arrive, its reader is told what has changed since that one.
+fn expect_changes_since(arrived: Told, now: Told, person: Person, text: Str) {
+  heading = "What changed since version {arrived.version}"
+  lists = text.split_text("\n\n").filter(paragraph => paragraph.starts_with(heading))
+  expect lists.size == 1
+
+  was_director = person == arrived.logs.director
+  is_director = person == now.logs.director
+  held_p2 = person == arrived.logs.holder_of_p2
+  holds_p2 = person == now.logs.holder_of_p2
+  sees_arc = person == :ann or (was_director and is_director)
+  sees_flat = sees_arc or (held_p2 and holds_p2)
+  expect lists[0].contains("e6: Duration was")
+    == (sees_arc and arrived.logs.is_arc_cut != now.logs.is_arc_cut)
+  expect lists[0].contains("e1: Duration was")
+    == (sees_flat and arrived.logs.is_flat_cut != now.logs.is_flat_cut)
+  expect lists[0].contains("The whole night: removed") == (was_director and not is_director)
+  expect lists[0].contains("Time for P2: added") == (holds_p2 and not held_p2)
+}
+
 test "any series of corrections and reruns matches a model of each inbox" (runs: Runs)
     with scenarios {
   with_night(() => {
     var model = Map<Person, Told>()
+
+    // For each person, the messages that may be the last to have arrived.
+    var inboxes = Map<Person, List<Told>>()
     for run in runs {
       run.prepare()
       var arguments = command.replace("dir@example.org", run.director.address())
@@ -361,6 +382,16 @@ test "any series of corrections and reruns matches a model of each inbox" (runs:
         expect texts.size == 1
         expect_mail_of(run, person, told, texts[0])
         model[person] = told
+
+        edit inbox = inboxes.get_or_insert(person, [])
+        inbox.retain(earlier => earlier.version != told.version)
+        if not told.facts.is_empty() {
+          for arrived in inbox { expect_changes_since(arrived, told, person, texts[0]) }
+          expect texts[0].count("What changed since") == inbox.size
+        }
+
+        if told.is_confirmed { inbox.clear() }
+        inbox.push(told)
       }
 
       is_done = not is_any_refused and model.all((_, told) => told.is_confirmed)
