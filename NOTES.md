@@ -6,7 +6,6 @@
 - **Is a calibration that was taken during a closure charged?** Here it is, in full, since darks, arcs and dome flats don't need the sky.
 - **Does "exactly one message" forbid a correction?** Here it means one for each version of a report. A rerun mails only the people whose report has changed.
 - **Who is one investigator?** Here it's one address, whatever its capitals. A person who is scheduled under two addresses gets a message at each.
-- **What does a correction compare with, if the message before it was never confirmed?** Here it's that unconfirmed version. If that one didn't arrive, its reader gets the whole corrected report, but not the list of what the missed version changed.
 
 ## Rules that must always hold
 1. The charges for a calibration frame add up to exactly its duration.
@@ -29,7 +28,7 @@
 - Reports give times in UTC. `--night` only labels the night, and is refused if the folder's sent/ is for another.
 - The first mistake in a file stops the run before any mail. These are mistakes: a repeated exposure id, two exposures at once on one instrument, an exposure of over a day, a fraction of a second, an unknown type, a control character, science for a proposal that isn't scheduled on that instrument, and rows of one proposal that disagree on its investigator, address or allocation.
 - Columns may come in any order and with any capitals. Other columns, empty rows and the spaces around a cell are ignored.
-- A correction has the whole report, and lists the changes since the last version that went to that person, even an unconfirmed one. A table that's added or removed takes one line. An empty cell is called blank, and a cell that really says blank is put in quotes.
+- A correction has the whole report, and lists the changes since the last version that went to that person. If that one was never confirmed, there's also a list for each older version, back to the last that was. A table that's added or removed takes one line. An empty cell is called blank, and a cell that really says blank is put in quotes.
 - Someone whom a correction takes out of the night, or a director who is replaced, is told once that their report is withdrawn.
 - An unconfirmed message makes each rerun exit with 1, until it's resent or corrected.
 - A refused address holds up nobody else. If the relay itself is at fault, the remaining messages wait for a rerun.

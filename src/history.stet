@@ -8,9 +8,33 @@ import ./message { Message }
 
 // A message is saved as unconfirmed just before the relay can take it, so that whatever happens
 // next, a later run knows that it may have gone.
-pub data Sent { to: Email, message: Message, is_confirmed: Bool }
+pub data Sent {
+  to: Email,
+  message: Message,
+  is_confirmed: Bool,
+  // If an unconfirmed message never arrived, the last that did may be any of these, newest first.
+  fallbacks: List<Message> = [],
+}
 
 pub Sent is Json { is_saved = true }
+
+// Every version that the person may have had until now is either `message` or one of its fallbacks.
+pub spec fn Sent.remembers(self, earlier: Sent?) -> Bool {
+  last = earlier else return true
+  every had in [last.message] + last.fallbacks {
+    had.version == @message.version or any kept in @fallbacks { identical(kept, had) }
+  }
+}
+
+// Returns the record of a message that the relay is about to take.
+pub fn Sent.unconfirmed(to: Email, message: Message, earlier: Sent?) -> Sent {
+  claim result.remembers(earlier)
+
+  last = earlier else return Sent { to, message, is_confirmed: false }
+  is_resent = last.message.version == message.version
+  fallbacks = if is_resent { last.fallbacks } else { [last.message] + last.fallbacks }
+  Sent { to, message, is_confirmed: false, fallbacks }
+}
 
 pub data Damaged { name: Text, reason: Text }
 

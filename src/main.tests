@@ -158,6 +158,29 @@ test "what an unconfirmed correction changed isn't lost to the next one" with sc
   })
 }
 
+test "a correction that undoes an unconfirmed one says so to whoever missed that" with scenarios {
+  with_night(() => {
+    expect run_command(command).exit_code == 0
+    correct("exposures.csv", "60,arc", "50,arc")
+    set_peer("smtp", :drop)
+    expect run_command(command).exit_code == 1
+    expect run_command("{command} --resend ann@example.org").exit_code == 1
+
+    set_peer("smtp", :ok)
+    since = checkpoint()
+    correct("exposures.csv", "50,arc", "60,arc")
+    expect run_command(command).exit_code == 0
+    expect mail_to(since, "ann@example.org")[0].contains("""
+      Your share was 50, now 60
+
+      What changed since version 1, if that's the last that reached you:
+        Nothing.
+
+      Time for P1
+      """)
+  })
+}
+
 test "a correction to one proposal reaches another whose share it moves" with scenarios {
   with_night(() => {
     expect run_command(command).exit_code == 0

@@ -57,6 +57,9 @@ pub fn Outbox.deliver(edit self, delivery: Delivery) -> Outcome {
       and identical(record.message, message)
   }
 
+  // Until the relay has confirmed a message, the record keeps each one that its reader may have.
+  claim before history.save(_, record) { record.is_confirmed or record.remembers(delivery.earlier) }
+
   claim before history.restore(_, to, record) {
     to.key == delivery.letter.to.key and identical(record, delivery.earlier)
   }
@@ -71,7 +74,7 @@ pub fn Outbox.deliver(edit self, delivery: Delivery) -> Outcome {
 fn Outbox.send(edit self, letter: Letter, message: Message, earlier: Sent?) -> Outcome {
   if @relay_fault is some(reason) { return :not_sent(reason) }
 
-  record = Sent { to: letter.to, message, is_confirmed: false }
+  record = Sent.unconfirmed(letter.to, message, earlier)
   var is_marked = false, disk_fault: Text? = none
   verdict = mail.try_send_smtp_if(@relay, "", @mail_for(letter, message), confirm: () => {
     is_marked = true  // Even a save that fails may have replaced the file.
@@ -86,7 +89,7 @@ fn Outbox.send(edit self, letter: Letter, message: Message, earlier: Sent?) -> O
   if verdict is :busy(e) { @relay_fault = "{e}" }
   match verdict {
     :done(_) => {
-      history.save(@folder, Sent { ..record, is_confirmed: true }) catch e {
+      history.save(@folder, Sent { to: letter.to, message, is_confirmed: true }) catch e {
         return :unconfirmed("the relay took it, but that wasn't recorded: {e.unquoted()}")
       }
 

@@ -4,7 +4,7 @@ import ./changes
 import ./email { Email }
 import ./history { Sent }
 import ./letters { Letter }
-import ./message { Message }
+import ./message { Message, OlderChanges }
 import ./night { Night }
 import ./report { Report }
 import ./tables
@@ -65,7 +65,8 @@ pub fn deliveries(
 
   claim every delivery in result { follows(delivery.step, delivery.earlier, date) }
 
-  // A correction names each table and row that differs from that record, and no other.
+  // A correction names each table and row that differs from that record, and no other. It does the
+  // same for each older message that may be the last to have arrived.
   claim every delivery in result { says_what_changed(delivery.step, delivery.earlier) }
 
   recipients(night, director, sent).map(letter => {
@@ -100,10 +101,17 @@ spec fn says_what_changed(step: Step, earlier: Sent?) -> Bool {
   :send(message) = step else return true
   last = earlier else return true
   last.message.report == message.report
-    or (changes.names_every_change(message.changes, last.message.report, message.report)
-      and every line in message.changes {
-        changes.is_a_change(line, last.message.report, message.report)
+    or (lists_changes(message.changes, last.message.report, message.report)
+      and message.older_changes.size == last.fallbacks.size
+      and every i, older in message.older_changes {
+        older.since == last.fallbacks[i].version
+          and lists_changes(older.changes, last.fallbacks[i].report, message.report)
       })
+}
+
+spec fn lists_changes(lines: [Text], before: Report, after: Report) -> Bool {
+  changes.names_every_change(lines, before, after)
+    and every line in lines { changes.is_a_change(line, before, after) }
 }
 
 spec fn is_report_for(contents: Report, reader: Email, night: Night, director: Email) -> Bool {
@@ -193,8 +201,16 @@ fn next_step(earlier: Sent?, night: time.Date, report: Report, may_resend: Bool)
 
   last = earlier else return :send(Message { night, version: 1, report })
   if last.message.report != report {
-    changed = changes.between(last.message.report, report)
-    return :send(Message { night, version: last.message.version + 1, changes: changed, report })
+    return :send(Message {
+      night,
+      version: last.message.version + 1,
+      changes: changes.between(last.message.report, report),
+      older_changes: last.fallbacks.map(older => OlderChanges {
+        since: older.version,
+        changes: changes.between(older.report, report),
+      }),
+      report,
+    })
   }
 
   if last.is_confirmed { :up_to_date } else if may_resend { :send(last.message) } else { :in_doubt }
