@@ -78,6 +78,16 @@ test "a relay that's down is reported for each person" with scenarios {
   })
 }
 
+test "a message that wasn't sent is reported even after `| head` has gone" with scenarios {
+  with_night(() => {
+    set_peer("smtp", :down)
+    process = start_command(command)
+    process.close_output()
+    expect process.wait_for_exit(1m) == 1
+    expect process.stderr().contains("ann@example.org: not sent: ")
+  })
+}
+
 test "a rerun mails nobody again, even with the log in another order" with scenarios {
   with_night(() => {
     expect run_command(command).exit_code == 0
