@@ -140,6 +140,10 @@ fn run(options: Options) -> u8 {
   claim never uses network except [Outbox.deliver]
   claim never uses files except [Outbox.deliver, io.lock, io.read, io.read_text, io.list_names]
 
+  // A print to a closed pipe ends the program, which would hide a warning about unsent mail.
+  claim never uses Console except [preview]
+  claim never uses Stdout except [preview, io.write_stdout]
+
   if options.dry_run {
     preview(options)
     return 0
