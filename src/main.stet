@@ -95,8 +95,8 @@ fn preview(options: Options) {
   }
 }
 
-// Returns true if the relay has taken everyone's message.
-fn send_reports(options: Options) -> Bool {
+// Returns the exit code.
+fn send_reports(options: Options) -> u8 {
   folder = options.folder.path()
 
   // The logs are read under the lock too, so that a run with old ones can't undo a correction.
@@ -109,26 +109,51 @@ fn send_reports(options: Options) -> Bool {
 
   outcomes = deliveries.map(delivery => outgoing.deliver(delivery))
 
-  // Nothing is printed sooner, so that a closed pipe can't stop the mail halfway.
-  Console.print(report.text(tables.summary(settled)))
-  for at, delivery in deliveries { print_outcome(delivery, outcomes[at]) }
+  // Nothing is printed sooner, so that a slow reader can't hold up the mail.
+  var output = "{report.text(tables.summary(settled))}\n"
+  for at, delivery in deliveries { output.add(progress(delivery, outcomes[at])) }
+  is_printed = print(output)
 
-  outcomes.all(outcome => outcome is :sent | :up_to_date)
+  // These come last, so that a long summary doesn't scroll them away.
+  for at, delivery in deliveries { warn_unless_sent(delivery.letter.to.key, outcomes[at]) }
+
+  if outcomes.any(outcome => outcome is not :sent | :up_to_date) { return 1 }
+  if is_printed { 0 } else { 3 }
 }
 
-fn print_outcome(delivery: plan.Delivery, outcome: outbox.Outcome) {
+fn progress(delivery: plan.Delivery, outcome: outbox.Outcome) -> Text {
   key = delivery.letter.to.key
+  var text: Text = match outcome {
+    :sent => "{key}: sent\n"
+    :up_to_date => "{key}: already sent, and nothing has changed\n"
+    :not_sent(_) | :unconfirmed(_) => ""
+  }
+
+  if delivery.step is :send(message) and message.version > 1 {
+    text.add("  What changed for {key}:\n{message.change_list()}")
+  }
+
+  text
+}
+
+// Returns false if the text was lost. A reader that stops early, as `head` does, has lost nothing.
+fn print(text: Str) -> Bool {
+  io.write_stdout(text) catch e {
+    if e.reason is :closed { return true }
+    warn("the summary wasn't printed: {e.unquoted()}")
+    return false
+  }
+
+  true
+}
+
+fn warn_unless_sent(key: Str, outcome: outbox.Outcome) {
   match outcome {
-    :sent => Console.print("{key}: sent")
-    :up_to_date => Console.print("{key}: already sent, and nothing has changed")
+    :sent | :up_to_date => {}
     :not_sent(reason) => warn("{key}: not sent: {reason}")
     :unconfirmed(reason) => {
       warn("{key}: may have been sent: {reason}. If it didn't arrive, rerun with --resend {key}")
     }
-  }
-
-  if delivery.step is :send(message) and message.version > 1 {
-    Console.print("  What changed for {key}:\n{message.change_list().trim_end()}")
   }
 }
 
@@ -141,15 +166,14 @@ fn run(options: Options) -> u8 {
   claim never uses files except [Outbox.deliver, io.lock, io.read, io.read_text, io.list_names]
 
   // A print to a closed pipe ends the program, which would hide a warning about unsent mail.
-  claim never uses Console except [preview]
-  claim never uses Stdout except [preview, io.write_stdout]
+  claim never uses Console except [preview, io.write_stdout]
 
   if options.dry_run {
     preview(options)
     return 0
   }
 
-  if send_reports(options) { 0 } else { 1 }
+  send_reports(options)
 }
 
 fn main() -> u8 {

@@ -1,5 +1,6 @@
 #!/usr/bin/env python3
 """Mails the example night with the built program, over a real connection."""
+import os
 import shutil
 from pathlib import Path
 
@@ -42,3 +43,21 @@ assert result.returncode == 0, result.stderr
 assert [to for to, _ in mails] == ["ann@example.org"], mails
 assert "What changed since version 1:" in mails[0][1], mails[0][1]
 assert "Your share was 67, now 60" in mails[0][1], mails[0][1]
+
+# Output that's closed or lost never hides whose message wasn't sent.
+reader, closed_pipe = os.pipe()
+os.close(reader)
+full_disk = os.open("/dev/full", os.O_WRONLY)
+log.write_text(log.read_text().replace("90,flat", "80,flat"))
+relay.refused = ["ann@example.org"]
+for output in closed_pipe, full_disk:
+    result, mails = relay.run("night", stdout=output)
+    assert result.returncode == 1, result.stderr
+    assert "ann@example.org: not sent: " in result.stderr, result.stderr
+
+relay.refused = []
+result, mails = relay.run("night", stdout=closed_pipe)
+assert (result.returncode, result.stderr, len(mails)) == (0, "", 1), result.stderr
+result, mails = relay.run("night", stdout=full_disk)
+assert (result.returncode, mails) == (3, []), result.stderr
+assert result.stderr.startswith("night-report: the summary wasn't printed: "), result.stderr

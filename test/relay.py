@@ -47,12 +47,12 @@ class Relay(socketserver.TCPServer):
         self.greeting = "220 test relay"
         threading.Thread(target=self.serve_forever, daemon=True).start()
 
-    def run(self, folder, options=("--no-tls",)):
+    def run(self, folder, options=("--no-tls",), stdout=subprocess.PIPE):
         """Runs the program, and returns its result and the (recipient, text) of each new mail."""
         self.mails, self.connections = [], 0
         result = subprocess.run(
             [os.environ["PROGRAM"], folder, "--night", "2027-01-06", *options,
              "--from", "night@example.org", "--director", "dir@example.org"],
             env={**os.environ, "SMTP": f"127.0.0.1:{self.server_address[1]}"},
-            capture_output=True, text=True, timeout=300)
+            stdout=stdout, stderr=subprocess.PIPE, text=True, timeout=300)
         return result, self.mails
