@@ -48,9 +48,13 @@ test "a column can't be named twice" {
 }
 
 test "an empty row is ignored, however many cells it has" {
-  empty = each("", "  ", ",", ",,", " , ,,,")
+  empty = each("", "  ", ",", ",,", " , ,,,", "\u{a0},,")
   expect parse("start,end,reason\n{empty}\n{wind}\n{empty}\n")
     == [Closure { span: Span { start: 10, end: 60 }, reason: "wind" }]
+}
+
+test "a no-break space isn't part of a column's name" {
+  expect parse("start\u{a0},end,reason\n{wind}\n").size == 1
 }
 
 test "a byte-order mark isn't part of the first column's name" {
