@@ -1,6 +1,7 @@
 // Reads the rows of a CSV file by column name, and says on which line a mistake is.
 import csv
 import time
+import unicode
 import ./spans { Instant }
 
 pub data BadLine { line: Int, message: Text }
@@ -16,7 +17,7 @@ pub fn read(text: Str, columns: [Str]) -> List<Row> {
 
 fn read_csv(text: Str, columns: [Str]) -> List<Row> {
   var header = csv.named_reader(text, ',')
-  header.rename_columns(name => name.trim().lower_ascii())
+  header.rename_columns(name => unicode.trim(name).lower_ascii())
   positions = columns.map(column => header.names.find(column)
     else fail BadLine { line: 1, message: "there's no column called {column}" })
 
@@ -26,7 +27,7 @@ fn read_csv(text: Str, columns: [Str]) -> List<Row> {
   var rows = List<Row>()
   while reader.next() {
     // A spreadsheet writes an empty row as commas.
-    if reader.row.all(cell => cell.is_blank()) { continue }
+    if reader.row.all(cell => unicode.trim(cell).is_empty()) { continue }
 
     var row = Row { line: reader.line, cells: Map() }
     if reader.row.size != header.names.size {
@@ -34,12 +35,12 @@ fn read_csv(text: Str, columns: [Str]) -> List<Row> {
     }
 
     for at, column in columns {
-      cell = reader.row[positions[at]]
-      if cell.trim().char_list().any(c => c.is_unsafe_to_print()) {
+      cell = unicode.trim(reader.row[positions[at]])
+      if cell.char_list().any(c => c.is_unsafe_to_print()) {
         fail row.mistake("{column} has a control character")
       }
 
-      row.cells[column] = cell.trim()
+      row.cells[column] = cell
     }
 
     rows.push(row)
