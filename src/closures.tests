@@ -53,6 +53,18 @@ test "an empty row is ignored, however many cells it has" {
     == [Closure { span: Span { start: 10, end: 60 }, reason: "wind" }]
 }
 
+test "an empty row above the header is ignored" {
+  expect parse(",,\nstart,end,reason\n{wind}\n").size == 1
+}
+
+test "columns that aren't read may have the same name" {
+  expect parse("start,end,reason,note,Note\n{wind},a,b\n").size == 1
+}
+
+test "a mistake in the header is reported with the header's own line" {
+  expect mistake_in("\n\nstart,end\n") == "3: there's no column called reason"
+}
+
 test "a no-break space isn't part of a column's name" {
   expect parse("start\u{a0},end,reason\n{wind}\n").size == 1
 }
