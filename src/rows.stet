@@ -6,6 +6,8 @@ import ./spans { Instant }
 
 pub data BadLine { line: Int, message: Text }
 
+data Header { line: Int, names: List<Text> }
+
 pub type Row { pub readonly line: Int, cells: Map<Text, Text> }
 
 // Returns the cells in `columns`, without the spaces around them. Other columns are ignored.
@@ -15,20 +17,18 @@ pub fn read(text: Str, columns: [Str]) -> List<Row> {
   }
 }
 
+// A named reader would refuse some empty rows, and other columns that share a name.
 fn read_csv(text: Str, columns: [Str]) -> List<Row> {
-  var header = csv.named_reader(text, ',')
-  header.rename_columns(name => unicode.trim(name).lower_ascii())
-  positions = columns.map(column => header.names.find(column)
-    else fail BadLine { line: 1, message: "there's no column called {column}" })
-
-  // A named reader would refuse an empty row that isn't as wide as the header.
   var reader = csv.reader(text, ',')
-  _ = reader.next()  // Skips the header.
-  var rows = List<Row>()
-  while reader.next() {
-    // A spreadsheet writes an empty row as commas.
-    if reader.row.all(cell => unicode.trim(cell).is_empty()) { continue }
+  var header = Header { line: 1, names: [] }
+  if next_row(edit reader) {
+    names = reader.row.map(name => unicode.trim(name).lower_ascii())
+    header = Header { line: reader.line, names }
+  }
 
+  positions = columns.map(column => header.position(column))
+  var rows = List<Row>()
+  while next_row(edit reader) {
     var row = Row { line: reader.line, cells: Map() }
     if reader.row.size != header.names.size {
       fail row.mistake("{csv.ErrorKind.wrong_cell_count.message()}")
@@ -47,6 +47,24 @@ fn read_csv(text: Str, columns: [Str]) -> List<Row> {
   }
 
   rows
+}
+
+// Moves to the next row that isn't empty. A spreadsheet writes an empty one as commas.
+fn next_row(edit reader: csv.Reader) -> Bool {
+  while reader.next() {
+    if not reader.row.all(cell => cell.is_blank()) { return true }
+  }
+
+  false
+}
+
+fn Header.position(self, column: Str) -> Size {
+  if @names.count(name => name == column) > 1 {
+    fail BadLine { line: @line, message: "{csv.ErrorKind.duplicate_column.message()}" }
+  }
+
+  @names.find(column)
+    else fail BadLine { line: @line, message: "there's no column called {column}" }
 }
 
 pub fn Row.mistake(self, message: Str) -> BadLine { BadLine { line: @line, message } }
