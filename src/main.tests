@@ -602,7 +602,7 @@ test "a mistake in a log is reported with its file and line" with scenarios {
 
 test "no kind of space around a cell changes who pays" with scenarios {
   with_night(() => {
-    space = each(" ", "\u{a0}", "\u{202f}", "\u{3000}")
+    space = each(" ", "\u{a0}", "\u{202f}", "\u{3000}", "\u{200b}", "\u{feff}")
     correct("exposures.csv", "flat,CAM,r,", "flat,CAM,r{space},")
     correct("exposures.csv", "arc,SPEC", "arc,{space}SPEC")
     expect run_command(command).stdout.starts_with(summary_text)

@@ -3,6 +3,7 @@ table Padding | text: Str {
   bare        | ""
   space       | " "
   no_break    | "\u{a0}"
+  zero_width  | "\u{200b} "
 }
 
 table EmptyRow | text: Str {
