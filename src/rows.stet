@@ -22,7 +22,7 @@ fn read_csv(text: Str, columns: [Str]) -> List<Row> {
   var reader = csv.reader(text, ',')
   var header = Header { line: 1, names: [] }
   if next_row(edit reader) {
-    names = reader.row.map(name => unicode.trim(name).lower_ascii())
+    names = reader.row.map(name => trim(name).lower_ascii())
     header = Header { line: reader.line, names }
   }
 
@@ -35,7 +35,7 @@ fn read_csv(text: Str, columns: [Str]) -> List<Row> {
     }
 
     for at, column in columns {
-      cell = unicode.trim(reader.row[positions[at]])
+      cell = trim(reader.row[positions[at]])
       if cell.char_list().any(c => c.is_unsafe_to_print()) {
         fail row.mistake("{column} has a control character")
       }
@@ -57,6 +57,9 @@ fn next_row(edit reader: csv.Reader) -> Bool {
 
   false
 }
+
+// Unlike unicode.trim, this also removes zero-width spaces.
+fn trim(cell: Str) -> Str { unicode.trim_where(cell, c => "{c}".is_blank()) }
 
 fn Header.position(self, column: Str) -> Size {
   if @names.count(name => name == column) > 1 {
