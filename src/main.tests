@@ -68,6 +68,21 @@ test "each person is mailed once, and the summary is printed" with scenarios {
   })
 }
 
+test "one address in two spellings gets one message, with both proposals" with scenarios {
+  with_night(() => {
+    (first, second) = each(
+      ("zo\u{eb}@example.org", "zoe\u{308}@example.org"),
+      ("zoë@müller.de", "zoë@xn--mller-kva.de"),
+      ("νικος.π@example.org", "ΝΙΚΟΣ.Π@example.org"),
+    )
+    correct("schedule.csv", "ann@example.org", first)
+    correct("schedule.csv", "Ann@example.org", second)
+    printed = run_command("{command} --dry-run").stdout
+    expect printed.lines().count(line => line.starts_with("To: ")) == 3
+    expect printed.contains(ann_text.utf8_lossy())
+  })
+}
+
 test "a relay that's down is reported for each person" with scenarios {
   with_night(() => {
     set_peer("smtp", :down)
