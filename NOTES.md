@@ -5,7 +5,7 @@
 - **What is a proposal's time lost to weather?** Nobody exposes with the dome shut, so counting only spoiled exposures would report a closed night as no loss. Here it's each closed second that falls in the proposal's scheduled blocks or in its science exposures, counted once.
 - **Is a calibration that was taken during a closure charged?** Here it is, in full, since darks, arcs and dome flats don't need the sky.
 - **Does "exactly one message" forbid a correction?** Here it means one for each version of a report. A rerun mails only the people whose report has changed.
-- **Who is one investigator?** Here it's one address, whatever its capitals. A person who is scheduled under two addresses gets a message at each.
+- **Who is one investigator?** Here it's one address, whatever its capitals, however its accents are typed, and with its domain in either form. A person who is scheduled under two addresses gets a message at each.
 
 ## Rules that must always hold
 1. The charges for a calibration frame add up to exactly its duration.

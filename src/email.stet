@@ -2,12 +2,23 @@
 import smtp
 import unicode
 
-// `key` is the same for two spellings that differ only in their capitals.
-pub type Email { pub readonly address: smtp.Address, pub readonly key: Text }
+pub type Email { pub readonly address: smtp.Address }
 
 pub fn Email.parse(text: Str) -> Email? {
   address = (try smtp.Address.parse_international(text)).with_ascii_domain()
-  Email { address, key: unicode.lower(address.as_str()) }
+  Email { address }
+}
+
+// This is the same for two spellings that differ only in their capitals, in how an accent is typed,
+// or in whether the domain is in its ASCII form.
+pub fn Email.key(self) -> Text {
+  // The library only converts the domain of an address whose local part is ASCII.
+  (local, some(domain)) = @address.as_str().cut('@') else panic("an address has a domain")
+  stand_in = smtp.Address.parse_international("x@{domain}") else panic("the domain was accepted")
+  spelling = local + stand_in.with_ascii_domain().as_str().trim_prefix("x")
+
+  // unicode.name_key would take straße@ and strasse@ for one person.
+  unicode.nfc(unicode.fold_simple(unicode.nfd(spelling)))
 }
 
 pub Email is Shown {
@@ -20,8 +31,8 @@ pub Email is FromText {
 }
 
 test "two spellings of one mailbox have one key" {
-  expect Email.parse("Ann@Example.ORG")?.key == "ann@example.org"
-  expect Email.parse("j@müller.de")?.key == Email.parse("j@xn--mller-kva.de")?.key
+  expect Email.parse("Ann@Example.ORG")?.key() == "ann@example.org"
+  expect Email.parse("j@müller.de")?.key() == Email.parse("j@xn--mller-kva.de")?.key()
 }
 
 test "an address names exactly one mailbox" {

@@ -20,7 +20,7 @@ fn Mailbox.key(self, respelled: (Bool, Bool, Bool)) -> Text {
   first = if respelled.0 { @first.other } else { @first.one }
   second = if respelled.1 { @second.other } else { @second.one }
   domain = if respelled.2 { @domain.other } else { @domain.one }
-  Email.parse("{first}{second}@{domain}")?.key else panic("that's an address")
+  Email.parse("{first}{second}@{domain}")?.key() else panic("that's an address")
 }
 
 test "every spelling of a mailbox has its key, and no other mailbox does" (
@@ -32,5 +32,18 @@ test "every spelling of a mailbox has its key, and no other mailbox does" (
   expect (other.key((false, false, false)) == key) == (other == mailbox)
 
   // A warning gives the key as the address to pass to --resend.
-  expect Email.parse(key)?.key == key
+  expect Email.parse(key)?.key() == key
+}
+
+const domain_parts: List<Text> =
+  "a A 1 . - _ [ ] : [1.2.3.4] xn-- ü ß ς א ＿ （ ﹫ \u{2024} \u{ad} \u{200d} \u{308}".words()
+      .map(part => "{part}")
+    + ["üa".repeat(20), "ü.".repeat(35)]
+
+type Picks = List<u8> where it.size <= 5
+
+test "an address that's accepted has a key, and reads back from its record" (picks: Picks) {
+  domain = picks.map(pick => domain_parts[Int(pick) % domain_parts.size]).join("")
+  email = Email.parse("{each("a", "é")}@{domain}") else return
+  expect Email.parse("{email}")?.key() == email.key()
 }

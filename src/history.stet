@@ -3,6 +3,7 @@ import codec
 import io
 import json { Json }
 import sha256
+import unicode
 import ./email { Email }
 import ./message { Message }
 
@@ -41,7 +42,7 @@ pub data Damaged { name: Text, reason: Text }
 // Returns the records by their addresses' keys.
 pub fn load(folder: Path) -> Map<Text, Sent> {
   claim if succeeds {
-    every key, sent in result { sent.to.key == key }
+    every key, sent in result { sent.to.key() == key }
   }
 
   names = io.list_names("{folder}/sent") catch io.Error { reason: :missing, .. } { return Map() }
@@ -52,8 +53,14 @@ pub fn load(folder: Path) -> Map<Text, Sent> {
       fail Damaged { name, reason: "{e}" }
     }
 
-    if name != file_name(sent.to) { fail Damaged { name, reason: "it has been renamed" } }
-    records[sent.to.key] = sent
+    if name == file_name(sent.to.key()) {
+      records[sent.to.key()] = sent
+    } else if name == file_name(unicode.lower(sent.to.address.as_str())) {
+      // Earlier releases had this key. A record that's been saved since takes this one's place.
+      if not records.has(sent.to.key()) { records[sent.to.key()] = sent }
+    } else {
+      fail Damaged { name, reason: "it has been renamed" }
+    }
   }
 
   records
@@ -61,7 +68,7 @@ pub fn load(folder: Path) -> Map<Text, Sent> {
 
 pub fn save(folder: Path, sent: Sent) {
   io.make_folders("{folder}/sent")
-  io.save("{folder}/sent/{file_name(sent.to)}", json.encode(sent))
+  io.save("{folder}/sent/{file_name(sent.to.key())}", json.encode(sent))
 }
 
 // Puts back the record from before a message that's known not to have gone.
@@ -69,9 +76,9 @@ pub fn restore(folder: Path, to: Email, earlier: Sent?) {
   if earlier is some(sent) {
     save(folder, sent)
   } else {
-    io.remove("{folder}/sent/{file_name(to)}")
+    io.remove("{folder}/sent/{file_name(to.key())}")
   }
 }
 
 // An address may have a slash, or be too long for a file's name.
-fn file_name(to: Email) -> Text { "{codec.hex(sha256.sha256(to.key))}.json" }
+fn file_name(key: Str) -> Text { "{codec.hex(sha256.sha256(key))}.json" }

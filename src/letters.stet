@@ -9,28 +9,29 @@ pub data Letter { name: Text, to: Email, is_for_director: Bool = false, proposal
 // Returns the letters by their addresses' keys.
 pub fn address(accounts: [Account], director: Email) -> Map<Text, Letter> {
   // No two letters go to the same person.
-  claim every key, letter in result { letter.to.key == key }
+  claim every key, letter in result { letter.to.key() == key }
 
   // Each proposal is in its investigator's letter, and nobody else's.
   claim every account in accounts {
-    result.get(account.proposal.email.key) is some(letter) and letter.proposals.has(account.id)
+    result.get(account.proposal.email.key()) is some(letter) and letter.proposals.has(account.id)
   }
 
   claim every key, letter in result {
     every id in letter.proposals {
-      any account in accounts { account.id == id and account.proposal.email.key == key }
+      any account in accounts { account.id == id and account.proposal.email.key() == key }
     }
   }
 
   // Only the director has the summary.
-  claim result.has(director.key)
-  claim every key, letter in result { letter.is_for_director == (key == director.key) }
+  claim result.has(director.key())
+  claim every key, letter in result { letter.is_for_director == (key == director.key()) }
 
   var letters = Map<Text, Letter>()
-  letters[director.key] = Letter { name: "", to: director, is_for_director: true }
+  letters[director.key()] = Letter { name: "", to: director, is_for_director: true }
   for account in accounts {
     to = account.proposal.email
-    edit letter = letters.get_or_insert(to.key, Letter { name: account.proposal.investigator, to })
+    edit letter =
+      letters.get_or_insert(to.key(), Letter { name: account.proposal.investigator, to })
     letter.proposals.push(account.id)
   }
 

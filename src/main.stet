@@ -76,7 +76,7 @@ fn read_history(folder: Path, date: time.Date) -> Map<Text, Sent> {
 fn plan_deliveries(options: Options, settled: Night) -> List<plan.Delivery> {
   records = read_history(options.folder.path(), options.night)
   for email in options.resend {
-    if not records.has(email.key) {
+    if not records.has(email.key()) {
       fail BadInput { message: "--resend: nothing was sent to {email}" }
     }
   }
@@ -86,7 +86,7 @@ fn plan_deliveries(options: Options, settled: Night) -> List<plan.Delivery> {
 
 fn preview(options: Options) {
   for delivery in plan_deliveries(options, read_night(options.folder.path())) {
-    key = delivery.letter.to.key
+    key = delivery.letter.to.key()
     match delivery.step {
       :send(message) => Console.print("To: {key}\n{message.text()}")
       :up_to_date => Console.print("{key}: already sent, and nothing has changed")
@@ -115,14 +115,14 @@ fn send_reports(options: Options) -> u8 {
   is_printed = print(output)
 
   // These come last, so that a long summary doesn't scroll them away.
-  for at, delivery in deliveries { warn_unless_sent(delivery.letter.to.key, outcomes[at]) }
+  for at, delivery in deliveries { warn_unless_sent(delivery.letter.to.key(), outcomes[at]) }
 
   if outcomes.any(outcome => outcome is not :sent | :up_to_date) { return 1 }
   if is_printed { 0 } else { 3 }
 }
 
 fn progress(delivery: plan.Delivery, outcome: outbox.Outcome) -> Text {
-  key = delivery.letter.to.key
+  key = delivery.letter.to.key()
   var text: Text = match outcome {
     :sent => "{key}: sent\n"
     :up_to_date => "{key}: already sent, and nothing has changed\n"

@@ -543,6 +543,23 @@ test "a record under another name stops the run before any mail" with scenarios 
   })
 }
 
+test "a record that an earlier release named by another key still counts" with scenarios {
+  with_night(() => {
+    correct("schedule.csv", "bo@example.org", "zoë@müller.de")
+    former = "night/sent/{codec.hex(sha256.sha256("zoë@müller.de"))}.json"
+    write_file(
+      former,
+      `{"to":"zoë@müller.de","is_confirmed":true,"message":`
+        + `{"night":"2027-01-06","version":4,"changes":[],"report":{}}}`,
+    )
+    expect run_command("{command} --dry-run").stdout.contains("(version 5)")
+
+    current = "night/sent/{codec.hex(sha256.sha256("zoë@xn--mller-kva.de"))}.json"
+    write_file(current, (read_file(former) else panic("it was written")).replace(":4,", ":5,"))
+    expect run_command("{command} --dry-run").stdout.contains("(version 6)")
+  })
+}
+
 test "a mistake in the options stops the run before any mail" with scenarios {
   with_night(() => {
     since = checkpoint()

@@ -53,7 +53,7 @@ pub fn Outbox.deliver(edit self, delivery: Delivery) -> Outcome {
     delivery.step is :send(message)
       and last history.save(_, record) returned _
       and record.is_confirmed
-      and record.to.key == delivery.letter.to.key
+      and record.to.key() == delivery.letter.to.key()
       and identical(record.message, message)
   }
 
@@ -61,7 +61,7 @@ pub fn Outbox.deliver(edit self, delivery: Delivery) -> Outcome {
   claim before history.save(_, record) { record.is_confirmed or record.remembers(delivery.earlier) }
 
   claim before history.restore(_, to, record) {
-    to.key == delivery.letter.to.key and identical(record, delivery.earlier)
+    to.key() == delivery.letter.to.key() and identical(record, delivery.earlier)
   }
 
   match delivery.step {

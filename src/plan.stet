@@ -22,25 +22,25 @@ pub fn deliveries(
   resend: [Email],
 ) -> List<Delivery> {
   // Everyone who is in this night, or was told that they were, has exactly one delivery.
-  claim result.all_distinct(delivery => delivery.letter.to.key)
+  claim result.all_distinct(delivery => delivery.letter.to.key())
   claim every account in night.accounts {
     any delivery in result {
-      delivery.letter.to.key == account.proposal.email.key
+      delivery.letter.to.key() == account.proposal.email.key()
         and delivery.letter.proposals.has(account.id)
     }
   }
 
   claim every _, record in sent {
-    any delivery in result { delivery.letter.to.key == record.to.key }
+    any delivery in result { delivery.letter.to.key() == record.to.key() }
   }
 
   // Nobody is assigned another person's proposal.
   claim every delivery in result { is_all_their_own(delivery.letter, night) }
 
   // The director has the summary, and nobody else does, even someone who had it before.
-  claim any delivery in result { delivery.letter.to.key == director.key }
+  claim any delivery in result { delivery.letter.to.key() == director.key() }
   claim every delivery in result {
-    delivery.letter.is_for_director == (delivery.letter.to.key == director.key)
+    delivery.letter.is_for_director == (delivery.letter.to.key() == director.key())
   }
 
   // A message has all that its reader should hear about, and nothing that's another person's.
@@ -53,14 +53,14 @@ pub fn deliveries(
   // Each step is decided by that person's own record and report.
   claim every delivery in result {
     (delivery.step is :send(_))
-      == not (sent.get(delivery.letter.to.key) is some(last)
+      == not (sent.get(delivery.letter.to.key()) is some(last)
         and last.message.report == delivery.letter.report(night)
-        and (last.is_confirmed or not resend.any(email => email.key == delivery.letter.to.key)))
+        and (last.is_confirmed or not resend.any(email => email.key() == delivery.letter.to.key())))
   }
 
   // A message follows on from that record, and so does the warning that one may not have arrived.
   claim every delivery in result {
-    identical(delivery.earlier, sent.get(delivery.letter.to.key))
+    identical(delivery.earlier, sent.get(delivery.letter.to.key()))
   }
 
   claim every delivery in result { follows(delivery.step, delivery.earlier, date) }
@@ -70,8 +70,8 @@ pub fn deliveries(
   claim every delivery in result { says_what_changed(delivery.step, delivery.earlier) }
 
   recipients(night, director, sent).map(letter => {
-    earlier: Sent? = copy sent.get(letter.to.key)
-    may_resend = resend.any(email => email.key == letter.to.key)
+    earlier: Sent? = copy sent.get(letter.to.key())
+    may_resend = resend.any(email => email.key() == letter.to.key())
     contents = letter.report(night)
     step = next_step(earlier, date, contents, may_resend)
     proof if step is :send(message) {
@@ -133,52 +133,57 @@ proof fn equal_report_is_for_them(
 }
 
 spec fn is_complete(contents: Report, reader: Email, night: Night, director: Email) -> Bool {
-  (reader.key != director.key or tables.summarizes(contents, night))
+  (reader.key() != director.key() or tables.summarizes(contents, night))
     and every account in night.accounts {
-      if account.proposal.email.key == reader.key { tables.reports_on(contents, night, account) }
+      if account.proposal.email.key() == reader.key() {
+        tables.reports_on(contents, night, account)
+      }
     }
 }
 
 spec fn may_read(title: Str, reader: Email, night: Night, director: Email) -> Bool {
-  (reader.key == director.key and tables.is_summary_title(title)) or any account in night.accounts {
-    account.proposal.email.key == reader.key and tables.is_title_for(title, account.id)
-  }
+  (reader.key() == director.key() and tables.is_summary_title(title))
+    or any account in night.accounts {
+      account.proposal.email.key() == reader.key() and tables.is_title_for(title, account.id)
+    }
 }
 
 spec fn is_all_their_own(letter: Letter, night: Night) -> Bool {
   every id in letter.proposals {
     any account in night.accounts {
-      account.id == id and account.proposal.email.key == letter.to.key
+      account.id == id and account.proposal.email.key() == letter.to.key()
     }
   }
 }
 
 // Someone whom a correction has taken out of the night gets an empty letter, to withdraw theirs.
 fn recipients(night: Night, director: Email, sent: Map<Text, Sent>) -> List<Letter> {
-  claim result.all_distinct(letter => letter.to.key)
+  claim result.all_distinct(letter => letter.to.key())
   claim every letter in result { is_all_their_own(letter, night) }
   claim every account in night.accounts {
     any letter in result {
-      letter.to.key == account.proposal.email.key and letter.proposals.has(account.id)
+      letter.to.key() == account.proposal.email.key() and letter.proposals.has(account.id)
     }
   }
 
   claim every _, record in sent {
-    any letter in result { letter.to.key == record.to.key }
+    any letter in result { letter.to.key() == record.to.key() }
   }
 
-  claim any letter in result { letter.to.key == director.key }
-  claim every letter in result { letter.is_for_director == (letter.to.key == director.key) }
+  claim any letter in result { letter.to.key() == director.key() }
+  claim every letter in result {
+    letter.is_for_director == (letter.to.key() == director.key())
+  }
 
   var owed = letters.address(night.accounts, director)
   spec current = owed
   for _, record in sent {
-    invariant every to, letter in owed { letter.to.key == to and is_all_their_own(letter, night) }
-    invariant every to, letter in owed { letter.is_for_director == (to == director.key) }
+    invariant every to, letter in owed { letter.to.key() == to and is_all_their_own(letter, night) }
+    invariant every to, letter in owed { letter.is_for_director == (to == director.key()) }
     invariant every to, letter in current { owed.get(to) is some(kept) and identical(kept, letter) }
-    invariant every done, had in sent { _rest.has(done) or owed.has(had.to.key) }
+    invariant every done, had in sent { _rest.has(done) or owed.has(had.to.key()) }
 
-    if not owed.has(record.to.key) { owed[record.to.key] = Letter { name: "", to: record.to } }
+    if not owed.has(record.to.key()) { owed[record.to.key()] = Letter { name: "", to: record.to } }
   }
 
   owed.values()

@@ -44,7 +44,7 @@ fn read_proposal(row: Row) -> Proposal {
 // Returns a column in which two rows for one proposal differ, though they have to agree.
 fn disagreement(a: Proposal, b: Proposal) -> Text? {
   if a.investigator != b.investigator { return "investigator" }
-  if a.email.key != b.email.key { return "email" }
+  if a.email.key() != b.email.key() { return "email" }
   if a.allocation != b.allocation { return "allocation" }
   none
 }

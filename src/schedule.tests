@@ -56,7 +56,7 @@ test "a schedule is read as it was written" (written: List<(Id, Instrument, Span
   expect schedule.size == Id.all.count(id => written.any(row => row.0 == id))
   for id, own in written.group_by(row => row.0) {
     proposal = schedule[id.text]
-    expect (proposal.investigator, proposal.email.key, proposal.allocation)
+    expect (proposal.investigator, proposal.email.key(), proposal.allocation)
       == ("Dr {id}", "{id}@x.org", id.allocation)
     expect proposal.blocks
       == own.map(((_, instrument, span)) => Block { instrument: instrument.name, span })

@@ -121,7 +121,7 @@ fn proposals(night: Night) -> Table {
         account.id,
         [
           account.proposal.investigator,
-          account.proposal.email.key,
+          account.proposal.email.key(),
           "{account.science}",
           "{account.calibration}",
           "{account.weather}",
