@@ -589,6 +589,19 @@ test "the relay has to be named" with scenarios {
   })
 }
 
+test "a relay with no port gets advice that works" with scenarios {
+  scenarios.run(
+    main,
+    autostart: false,
+    settings: ["SMTP=localhost"],
+    files: example_files(),
+    () => {
+      expect run_command(command)
+        == refusal("set SMTP to the relay's HOST:PORT, or use --dry-run to see the messages")
+    },
+  )
+}
+
 test "a dry run prints one message for each person" with scenarios {
   with_night(() => {
     since = checkpoint()
