@@ -602,6 +602,25 @@ test "a relay with no port gets advice that works" with scenarios {
   )
 }
 
+test "each mistake in the relay's settings is explained in the command's own terms" with scenarios {
+  relay = each("localhost:25", "mail.example:25", "localhost", "localhost:x", ":25", "LOG")
+  login = each("", "night", "night:secret", "night:secret@elsewhere.example")
+  no_tls = each(true, false)
+  is_valid = relay == "localhost:25" or (relay == "mail.example:25" and not no_tls)
+  if is_valid and login.is_empty() { return }
+
+  settings: [Str] = ["SMTP={relay}", "SMTP_LOGIN={login}"]
+  scenarios.run(main, autostart: false, settings: settings, files: example_files(), () => {
+    expect run_command(if no_tls { "{command} --no-tls" } else { command })
+      == refusal(match (is_valid, no_tls) {
+        (false, false) => "set SMTP to the relay's HOST:PORT, or use --dry-run to see the messages"
+        (false, true) => "with --no-tls, set SMTP to a relay on this machine, such as localhost:25"
+        (true, false) => "set SMTP_LOGIN to user:password@HOST, with the same HOST as SMTP"
+        (true, true) => "SMTP_LOGIN can't be used with --no-tls"
+      })
+  })
+}
+
 test "a dry run prints one message for each person" with scenarios {
   with_night(() => {
     since = checkpoint()
