@@ -104,7 +104,7 @@ fn send_reports(options: Options) -> u8 {
   settled = read_night(folder)
   deliveries = plan_deliveries(options, settled)
   var outgoing = Outbox(folder, options.from, not options.no_tls) catch e {
-    fail BadInput { message: "{e}" }
+    fail BadInput { message: e.advice }
   }
 
   outcomes = deliveries.map(delivery => outgoing.deliver(delivery))

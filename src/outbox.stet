@@ -1,5 +1,4 @@
 // Hands messages to the mail relay, and records them so that none goes twice.
-import error
 import settings
 import smtp
 import server/mail
@@ -19,16 +18,33 @@ pub unique type Outbox {
   relay_fault: Text? = none,
 }
 
+// The library's own messages are for a programmer, and some advise what this command refuses.
+pub table BadSetting | advice: Str {
+  no_relay           | "set SMTP to the relay's HOST:PORT, or use --dry-run to see the messages"
+  no_local_relay     | "with --no-tls, set SMTP to a relay on this machine, such as localhost:25"
+  bad_login          | "set SMTP_LOGIN to user:password@HOST, with the same HOST as SMTP"
+  login_without_tls  | "SMTP_LOGIN can't be used with --no-tls"
+}
+
 // Uses the relay that SMTP names, with the login in SMTP_LOGIN if there is one.
 pub fn Outbox.new(folder: Path, sender: Email, use_tls: Bool) -> Outbox {
   // For "log", the library would print each message and call it sent.
-  setting = settings.text("SMTP")
+  setting = settings.text("SMTP") catch _ { fail BadSetting.no_relay }
   if not (setting is some(address) and address.trim() is not "" | "log") {
-    fail error.other("set SMTP to the relay's HOST:PORT, or use --dry-run to see the messages")
+    fail BadSetting.no_relay
   }
 
-  var relay = if use_tls { mail.relay("SMTP") } else { mail.relay_plain("SMTP") }
-  if settings.has("SMTP_LOGIN") { relay = relay.with_login_from_env("SMTP_LOGIN") }
+  var relay = if use_tls {
+    mail.relay("SMTP") catch _ { fail BadSetting.no_relay }
+  } else {
+    mail.relay_plain("SMTP") catch _ { fail BadSetting.no_local_relay }
+  }
+
+  if settings.has("SMTP_LOGIN") {
+    if not use_tls { fail BadSetting.login_without_tls }
+    relay = relay.with_login_from_env("SMTP_LOGIN") catch _ { fail BadSetting.bad_login }
+  }
+
   Outbox { relay, sender, folder }
 }
 
