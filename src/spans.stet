@@ -11,7 +11,12 @@ pub type Instant = Int where first_instant <= it <= last_instant
 // The seconds from `start` up to, but not including, `end`.
 pub data Span { start: Instant, end: Instant } where start <= end
 
-pub fn Span.seconds(self) -> Size { @end - @start }
+pub fn Span.seconds(self) -> Size {
+  // The claims about charges all take an exposure's duration from here.
+  claim result == range_list(@start, @end).size
+
+  @end - @start
+}
 
 pub fn format_instant(instant: Instant) -> Text {
   moment = Moment.from_seconds(instant)
