@@ -29,6 +29,7 @@ pub spec fn Sent.remembers(self, earlier: Sent?) -> Bool {
 
 // Returns the record of a message that the relay is about to take.
 pub fn Sent.unconfirmed(to: Email, message: Message, earlier: Sent?) -> Sent {
+  claim result.to == to and identical(result.message, message) and not result.is_confirmed
   claim result.remembers(earlier)
 
   last = earlier else return Sent { to, message, is_confirmed: false }

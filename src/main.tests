@@ -428,6 +428,8 @@ test "any series of corrections and reruns matches a model of each inbox" (runs:
         }
 
         expect texts.size == 1
+        expect since.outgoing_calls("MAIL {person.address()}")[0].header("subject")
+          == texts[0].lines()[0]
         expect_mail_of(run, person, told, texts[0])
         model[person] = told
 

@@ -54,6 +54,7 @@ pub fn Outbox.deliver(edit self, delivery: Delivery) -> Outcome {
   claim never uses network except [mail.try_send_smtp_if]
   claim before mail.try_send_smtp_if(_, _, offered) {
     delivery.step is :send(message)
+      and offered.subject == message.subject()
       and offered.text == message.text()
       and offered.to.map(mailbox => mailbox.address) == [delivery.letter.to.address]
       and offered.cc.is_empty()
@@ -64,7 +65,12 @@ pub fn Outbox.deliver(edit self, delivery: Delivery) -> Outcome {
   claim if result is :sent { mail.try_send_smtp_if returned :done(_) }
   claim (result is :up_to_date) == (delivery.step is :up_to_date)
 
-  // The record says what was sent. If the relay refuses, it goes back to what it was.
+  // Nor is a message that may have gone reported as not sent.
+  claim if result is :not_sent(_) {
+    mail.try_send_smtp_if never returned :done(_) | :outcome_unknown(_)
+  }
+
+  // The record says what was sent.
   claim if result is :sent {
     delivery.step is :send(message)
       and last history.save(_, record) returned _
@@ -73,12 +79,25 @@ pub fn Outbox.deliver(edit self, delivery: Delivery) -> Outcome {
       and identical(record.message, message)
   }
 
+  // It doesn't call a message confirmed before the relay has taken it.
+  claim before history.save(_, record) {
+    not record.is_confirmed
+      or mail.try_send_smtp_if returned :done(_)
+      or identical(delivery.earlier, record)
+  }
+
   // Until the relay has confirmed a message, the record keeps each one that its reader may have.
   claim before history.save(_, record) { record.is_confirmed or record.remembers(delivery.earlier) }
 
+  // It's only taken back if the relay refused the message, and then it goes back to what it was.
   claim before history.restore(_, to, record) {
-    to.key() == delivery.letter.to.key() and identical(record, delivery.earlier)
+    mail.try_send_smtp_if returned :retry(_) | :busy(_) | :give_up(_, _)
+      and to.key() == delivery.letter.to.key()
+      and identical(record, delivery.earlier)
   }
+
+  // A message that wasn't sent isn't left on record, unless the disk fails.
+  claim result is not :not_sent(_) or history.save never called or history.restore called
 
   match delivery.step {
     :up_to_date => :up_to_date
