@@ -79,15 +79,20 @@ pub fn Outbox.deliver(edit self, delivery: Delivery) -> Outcome {
       and identical(record.message, message)
   }
 
-  // It doesn't call a message confirmed before the relay has taken it.
+  // Until the relay has taken it, the record is unconfirmed, and keeps each message that its reader
+  // may have. Nothing else is saved, unless the relay refuses.
+  claim never uses files except [history.save, history.restore]
   claim before history.save(_, record) {
-    not record.is_confirmed
-      or mail.try_send_smtp_if returned :done(_)
-      or identical(delivery.earlier, record)
+    (delivery.step is :send(message)
+        and identical(record.message, message)
+        and if record.is_confirmed {
+          mail.try_send_smtp_if returned :done(_)
+        } else {
+          record.remembers(delivery.earlier)
+        })
+      or (mail.try_send_smtp_if returned :retry(_) | :busy(_) | :give_up(_, _)
+        and identical(delivery.earlier, record))
   }
-
-  // Until the relay has confirmed a message, the record keeps each one that its reader may have.
-  claim before history.save(_, record) { record.is_confirmed or record.remembers(delivery.earlier) }
 
   // It's only taken back if the relay refused the message, and then it goes back to what it was.
   claim before history.restore(_, to, record) {
