@@ -3,9 +3,11 @@
 ## Open questions about the spec
 - **Is an exposure that a closure cuts short science, or lost?** Here it's science for the seconds that the dome was open, and the rest is lost to weather. It's classed as lost only if the dome was closed for all of it.
 - **What is a proposal's time lost to weather?** Nobody exposes with the dome shut, so counting only spoiled exposures would report a closed night as no loss. Here it's each closed second that falls in the proposal's scheduled blocks or in its science exposures, counted once.
-- **Is a calibration that was taken during a closure charged?** Here it is, in full, since darks, arcs and dome flats don't need the sky.
+- **Is a calibration that was taken during a closure charged?** Here it is, in full, since darks, arcs and dome flats don't need the sky. So is a standard star, which does. The alternative is for the observatory to pay for that.
 - **Does "exactly one message" forbid a correction?** Here it means one for each version of a report. A rerun mails only the people whose report has changed.
 - **Who is one investigator?** Here it's one address, whatever its capitals, however its accents are typed, and with its domain in either form. A person who is scheduled under two addresses gets a message at each.
+- **Should a row that's far from the night be refused?** Here it isn't, since the spec doesn't say how long a night is. So a closure with a mistyped date closes nothing, and the time is charged as science. The alternative is to refuse any time that's more than a day or so from `--night`. That would also catch a mistyped `--night`, which can't be corrected once mail has gone.
+- **Should a withdrawal that the relay refuses be given up?** Here it isn't. If a mistyped address was accepted once and is refused from then on, each rerun exits with 1, until its file in sent/ is removed by hand. The alternative is to warn once.
 
 ## Rules that must always hold
 1. The charges for a calibration frame add up to exactly its duration.
@@ -26,8 +28,9 @@
 - A scheduled proposal with no exposures is still reported.
 - A director who holds a proposal gets one message, with both the summary and their own report.
 - Reports give times in UTC. `--night` only labels the night, and is refused if the folder's sent/ is for another.
-- The first mistake in a file stops the run before any mail. These are mistakes: a repeated exposure id, two exposures at once on one instrument, an exposure of over a day, a fraction of a second, an unknown type, a control character, science for a proposal that isn't scheduled on that instrument, and rows of one proposal that disagree on its investigator, address or allocation.
-- Columns may come in any order and with any capitals. Other columns, empty rows and the spaces around a cell are ignored.
+- The first mistake in a file stops the run before any mail. These are mistakes: a blank cell (even a closure's reason, but not a setup or a calibration's proposal), a column that's read and named twice, a repeated exposure id, two exposures at once on one instrument, an exposure of over a day, a fraction of a second, an unknown type, a control character, science for a proposal that isn't scheduled on that instrument, and rows of one proposal that disagree on its investigator, address or allocation.
+- Columns may come in any order and with any capitals. Other columns, empty rows and the spaces around a cell are ignored, including no-break and zero-width ones.
+- A log can't be a link to a file outside the night's folder.
 - A correction has the whole report, and lists the changes since the last version that went to that person. If that one was never confirmed, there's also a list for each older version, back to the last that was. A table that's added or removed takes one line. An empty cell is called blank, and a cell that really says blank is put in quotes.
 - Someone whom a correction takes out of the night, or a director who is replaced, is told once that their report is withdrawn.
 - An unconfirmed message makes each rerun exit with 1, until it's resent or corrected.
