@@ -13,7 +13,7 @@ pub data Span { start: Instant, end: Instant } where start <= end
 
 pub fn Span.seconds(self) -> Size {
   // The claims about charges all take an exposure's duration from here.
-  claim result == range_list(@start, @end).size
+  claim @start + result == @end
 
   @end - @start
 }
