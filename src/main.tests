@@ -12,6 +12,8 @@ const exposures_csv: [u8] = embed "../example/exposures.csv"
 const closures_csv: [u8] = embed "../example/closures.csv"
 const summary_text: [u8] = embed "../test/expected/summary.txt"
 const ann_text: [u8] = embed "../test/expected/ann.txt"
+const far_east_text: [u8] = embed "../test/expected/far_east.txt"
+const far_west_text: [u8] = embed "../test/expected/far_west.txt"
 const command = "night --night 2027-01-06 --from night@example.org --director dir@example.org"
 
 fn example_files() -> List<(Str, [u8])> {
@@ -663,6 +665,134 @@ test "a mistake in a log is reported with its file and line" with scenarios {
   with_night(() => {
     correct("exposures.csv", "P3", "P9")
     expect run_command(command) == refusal("exposures.csv, line 8: P9 isn't in the schedule")
+  })
+}
+
+// The night is refused in a dry run and in a real one, and nobody is mailed.
+fn expect_refused(arguments: Str, message: Str) {
+  since = checkpoint()
+  expect run_command("{arguments} --dry-run") == refusal(message)
+  expect run_command(arguments) == refusal(message)
+  expect mail_counts(since) == [0, 0, 0]
+}
+
+fn outside(date: Str) -> Text { "is outside the 48 hours from 00:00 UTC on --night {date}" }
+
+test "a closure in the wrong year is refused" with scenarios {
+  with_night(() => {
+    correct("closures.csv", "2027-01-06T23:30:00Z,2027", "2026-01-06T23:30:00Z,2026")
+    expect_refused(command, "closures.csv, line 2: 2026-01-06T23:30:00Z {outside("2027-01-06")}")
+  })
+}
+
+test "a closure that's left on the day before is refused" with scenarios {
+  with_night(() => {
+    correct("closures.csv", "07T00:15:00Z,2027-01-07", "06T00:15:00Z,2027-01-06")
+    expect_refused(
+      command,
+      "the night is longer than 24 hours, from 2027-01-06T00:15:00Z (closures.csv, line 3)"
+        + " to 2027-01-07T03:00:00Z (schedule.csv, line 4)",
+    )
+  })
+}
+
+test "a mistyped --night is refused, and the right one still works" with scenarios {
+  with_night(() => {
+    (date, row) = each(
+      ("2026-01-06", "schedule.csv, line 4: 2027-01-07T03:00:00Z"),
+      ("9999-12-31", "exposures.csv, line 2: 2027-01-06T21:00:00Z"),
+      ("2027-01-07", "exposures.csv, line 2: 2027-01-06T21:00:00Z"),
+    )
+    expect_refused(command.replace("2027-01-06", date), "{row} {outside(date)}")
+    expect run_command(command).exit_code == 0
+  })
+}
+
+test "a night may begin at 00:00 UTC and last 24 hours, and no longer" with scenarios {
+  with_night(() => {
+    write_file(
+      "night/schedule.csv",
+      """
+        proposal,investigator,email,instrument,start,end,allocation
+        P1,Ann Okafor,ann@example.org,CAM,2027-01-06T22:00:00+13:00,2027-01-07T05:00:00+13:00,36000
+        """,
+    )
+    write_file(
+      "night/exposures.csv",
+      """
+        id,start,duration,type,instrument,setup,proposal
+        e1,2027-01-06T13:00:00+13:00,0,bias,CAM,r,
+        e2,2027-01-06T23:00:00+13:00,900,science,CAM,r,P1
+        e3,2027-01-07T12:50:00+13:00,600,dark,CAM,r,
+        """,
+    )
+    write_file(
+      "night/closures.csv",
+      """
+        start,end,reason
+        """,
+    )
+    expect run_command("{command} --dry-run")
+      == CommandResult { stdout: far_east_text.utf8_lossy() }
+
+    correct("exposures.csv", "600,dark", "601,dark")
+    expect_refused(
+      command,
+      "the night is longer than 24 hours, from 2027-01-06T00:00:00Z (exposures.csv, line 2)"
+        + " to 2027-01-07T00:00:01Z (exposures.csv, line 4)",
+    )
+
+    correct("exposures.csv", "13:00:00+", "12:59:59+")
+    expect_refused(command, "exposures.csv, line 2: 2027-01-05T23:59:59Z {outside("2027-01-06")}")
+  })
+}
+
+test "a night may end at 00:00 UTC two days later, and no later" with scenarios {
+  with_night(() => {
+    write_file(
+      "night/schedule.csv",
+      """
+        proposal,investigator,email,instrument,start,end,allocation
+        P1,Ann Okafor,ann@example.org,CAM,2027-01-06T19:00:00-10:00,2027-01-07T06:00:00-10:00,36000
+        """,
+    )
+    write_file(
+      "night/exposures.csv",
+      """
+        id,start,duration,type,instrument,setup,proposal
+        e1,2027-01-06T20:00:00-10:00,900,science,CAM,r,P1
+        """,
+    )
+    write_file(
+      "night/closures.csv",
+      """
+        start,end,reason
+        2027-01-07T04:00:00-10:00,2027-01-07T14:00:00-10:00,ice
+        """,
+    )
+    expect run_command("{command} --dry-run")
+      == CommandResult { stdout: far_west_text.utf8_lossy() }
+
+    correct("closures.csv", "14:00:00", "14:00:01")
+    expect_refused(command, "closures.csv, line 2: 2027-01-08T00:00:01Z {outside("2027-01-06")}")
+  })
+}
+
+test "a mistake in any file is reported before a time that's outside the night" with scenarios {
+  with_night(() => {
+    correct("schedule.csv", "CAM,2027-01-06T22", "CAM,2026-01-06T22")
+    correct("closures.csv", "humidity", "")
+    expect_refused(command, "closures.csv, line 3: reason is blank")
+  })
+}
+
+test "files with no rows pass for any night" with scenarios {
+  with_night(() => {
+    for (path, contents) in example_files() { write_file(path, contents.cut('\n').0) }
+    since = checkpoint()
+    date = each("0000-01-01", "2027-01-06", "9999-12-31")
+    expect run_command(command.replace("2027-01-06", date)).exit_code == 0
+    expect mail_counts(since) == [1, 0, 0]
   })
 }
 
