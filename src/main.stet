@@ -165,6 +165,9 @@ fn run(options: Options) -> u8 {
   claim never uses network except [Outbox.deliver]
   claim never uses files except [Outbox.deliver, io.lock, io.read, io.read_text, io.list_names]
 
+  // Nothing is mailed without a plan for --night, which only a night within the limits can have.
+  claim before Outbox.deliver(_, _) { plan.deliveries(date: options.night) returned _ }
+
   // A print to a closed pipe ends the program, which would hide a warning about unsent mail.
   claim never uses Console except [preview, io.write_stdout]
 

@@ -1,6 +1,7 @@
 // Decides what a run owes each person, given what they've been sent already.
 import time
 import ./changes
+import ./dates
 import ./email { Email }
 import ./history { Sent }
 import ./letters { Letter }
@@ -21,6 +22,9 @@ pub fn deliveries(
   sent: Map<Text, Sent>,
   resend: [Email],
 ) -> List<Delivery> {
+  // No message is planned for a night that has a time outside the limits.
+  proved require dates.is_within_limits(night, date)
+
   // Everyone who is in this night, or was told that they were, has exactly one delivery.
   claim result.all_distinct(delivery => delivery.letter.to.key())
   claim every account in night.accounts {
