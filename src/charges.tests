@@ -9,6 +9,7 @@ fn taken(
   instrument: Str = "CAM",
 ) -> Exposure {
   Exposure {
+    line: 2,
     id: "e{start}",
     span: Span { start, end },
     setup: Setup { instrument, name: setup },

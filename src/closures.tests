@@ -11,7 +11,7 @@ test "a clear night has just the header" { expect parse("start,end,reason\n").is
 test "columns are found by name, and a time may have any offset" {
   text =
     "Reason, End ,note,START\r\n wind ,1970-01-01T01:01:00+01:00,x,1970-01-01T00:00:10Z\r\n,,,\r\n"
-  expect parse(text) == [Closure { span: Span { start: 10, end: 60 }, reason: "wind" }]
+  expect parse(text) == [Closure { line: 2, span: Span { start: 10, end: 60 }, reason: "wind" }]
 }
 
 test "a file without its header isn't taken for a clear night" {
@@ -50,7 +50,7 @@ test "a column can't be named twice" {
 test "an empty row is ignored, however many cells it has" {
   empty = each("", "  ", ",", ",,", " , ,,,", "\u{a0},,")
   expect parse("start,end,reason\n{empty}\n{wind}\n{empty}\n")
-    == [Closure { span: Span { start: 10, end: 60 }, reason: "wind" }]
+    == [Closure { line: 3, span: Span { start: 10, end: 60 }, reason: "wind" }]
 }
 
 test "an empty row above the header is ignored" {
@@ -82,5 +82,6 @@ test "every closure is read as it was written, whatever its reason" (spans: List
   reason = each("wind", "humidity", "rain", "Power cut", `"gusts", then ice`)
   quoted = `"` + reason.replace(`"`, `""`) + `"`
   lines = spans.map(span => "{format_instant(span.start)},{format_instant(span.end)},{quoted}\n")
-  expect parse("start,end,reason\n{lines.join("")}") == spans.map(span => Closure { span, reason })
+  expect parse("start,end,reason\n{lines.join("")}")
+    == List.filled_by(spans.size, at => Closure { line: at + 2, span: spans[at], reason })
 }

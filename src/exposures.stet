@@ -11,7 +11,7 @@ pub data Setup { instrument: Text, name: Text }
 
 pub type FrameType = flat | dark | arc | bias | standard | calibration
 pub type Purpose = science(proposal: Text) | calibration(FrameType)
-pub data Exposure { id: Text, span: Span, setup: Setup, purpose: Purpose }
+pub data Exposure { line: Int, id: Text, span: Span, setup: Setup, purpose: Purpose }
 
 pub spec fn is_all_scheduled(exposures: [Exposure], schedule: Schedule) -> Bool {
   every exposure in exposures {
@@ -65,6 +65,7 @@ pub fn parse(text: Str, schedule: Schedule) -> List<Exposure> {
 fn read_exposure(row: Row, schedule: Schedule) -> Exposure {
   setup = Setup { instrument: row.text("instrument"), name: row.text_or_blank("setup") }
   Exposure {
+    line: row.line,
     id: row.text("id"),
     span: read_span(row),
     setup,

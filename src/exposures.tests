@@ -83,6 +83,7 @@ test "a log is read as it was written, unless it breaks a rule" (shots: Shots) {
     lines.add("e{at},{format_instant(shot.start)},{shot.length},{type_name},")
     lines.add("{optics.instrument},{optics.setup_name},P1\n")
     expected.push(Exposure {
+      line: at + 2,
       id: "e{at}",
       span: Span { start: shot.start, end: shot.start + shot.length },
       setup: Setup { instrument: optics.instrument, name: optics.setup_name },

@@ -21,15 +21,20 @@ fn settled(shots: [Shot], closures: [Stretch], blocks: [(Id, Stretch)], allocati
   }
 
   for (id, when) in blocks {
-    schedule[id.name].blocks.push(Block { instrument: "CAM", span: when.span() })
+    schedule[id.name].blocks.push(Block { line: 2, instrument: "CAM", span: when.span() })
   }
 
   exposures = List.filled_by(shots.size, at => shots[at].exposure("e{at}"))
-  settle(schedule, exposures, closures.map(when => Closure { span: when.span(), reason: "wind" }))
+  settle(schedule, exposures, closures.map(when => Closure {
+    line: 2,
+    span: when.span(),
+    reason: "wind",
+  }))
 }
 
 fn Shot.exposure(self, id: Str) -> Exposure {
   Exposure {
+    line: 2,
     id,
     span: @when.span(),
     setup: Setup {

@@ -3,7 +3,7 @@ import ./email { Email }
 import ./rows { Row }
 import ./spans { Span }
 
-pub data Block { instrument: Text, span: Span }
+pub data Block { line: Int, instrument: Text, span: Span }
 
 pub data Proposal {
   investigator: Text,
@@ -27,7 +27,11 @@ pub fn parse(text: Str) -> Schedule {
       fail row.mistake("an earlier row gives {id} a different {column}")
     }
 
-    proposal.blocks.push(Block { instrument: row.text("instrument"), span: row.span() })
+    proposal.blocks.push(Block {
+      line: row.line,
+      instrument: row.text("instrument"),
+      span: row.span(),
+    })
   }
 
   schedule

@@ -54,11 +54,15 @@ test "a schedule is read as it was written" (written: List<(Id, Instrument, Span
   schedule = parse("{header}\n{lines.join("")}")
 
   expect schedule.size == Id.all.count(id => written.any(row => row.0 == id))
-  for id, own in written.group_by(row => row.0) {
+  numbered = List.filled_by(written.size, at => (at + 2, written[at]))
+  for id, own in numbered.group_by(((_, row)) => row.0) {
     proposal = schedule[id.text]
     expect (proposal.investigator, proposal.email.key(), proposal.allocation)
       == ("Dr {id}", "{id}@x.org", id.allocation)
-    expect proposal.blocks
-      == own.map(((_, instrument, span)) => Block { instrument: instrument.name, span })
+    expect proposal.blocks == own.map(((line, (_, instrument, span))) => Block {
+      line,
+      instrument: instrument.name,
+      span,
+    })
   }
 }
