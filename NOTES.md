@@ -6,7 +6,6 @@
 - **Is a calibration that was taken during a closure charged?** Here it is, in full, since darks, arcs and dome flats don't need the sky. So is a standard star, which does. The alternative is for the observatory to pay for that.
 - **Does "exactly one message" forbid a correction?** Here it means one for each version of a report. A rerun mails only the people whose report has changed.
 - **Who is one investigator?** Here it's one address, whatever its capitals, however its accents are typed, and with its domain in either form. A person who is scheduled under two addresses gets a message at each.
-- **Should a row that's far from the night be refused?** Here it isn't, since the spec doesn't say how long a night is. So a closure with a mistyped date closes nothing, and the time is charged as science. The alternative is to refuse any time that's more than a day or so from `--night`. That would also catch a mistyped `--night`, which can't be corrected once mail has gone.
 - **Should a withdrawal that the relay refuses be given up?** Here it isn't. If a mistyped address was accepted once and is refused from then on, each rerun exits with 1, until its file in sent/ is removed by hand. The alternative is to warn once.
 
 ## Rules that must always hold
@@ -17,6 +16,7 @@
 5. I get one message, however many proposals I hold and however often the command is run, unless my report changes.
 6. My message has all of my proposals, and nobody else's.
 7. If a corrected log changes my report, I'm told what changed.
+8. No mail goes out for a night that has a time outside the two limits in README.md.
 
 ## Other rules
 - A calibration serves all of the night's science with the same instrument and setup, before or after it. Both have to be spelled alike, capitals included, and a blank setup is a setup like any other.
@@ -27,8 +27,9 @@
 - An overrun is charged in full, and leaves a negative allocation. Nothing carries over by itself: the next night's schedule gives the new allocation.
 - A scheduled proposal with no exposures is still reported.
 - A director who holds a proposal gets one message, with both the summary and their own report.
-- Reports give times in UTC. `--night` only labels the night, and is refused if the folder's sent/ is for another.
+- Reports give times in UTC. `--night` is refused if the folder's sent/ is for another night.
 - The first mistake in a file stops the run before any mail. These are mistakes: a blank cell (even a closure's reason, but not a setup or a calibration's proposal), a column that's read and named twice, a repeated exposure id, two exposures at once on one instrument, an exposure of over a day, a fraction of a second, an unknown type, a control character, science for a proposal that isn't scheduled on that instrument, and rows of one proposal that disagree on its investigator, address or allocation.
+- A mistake in a file or in sent/ is reported first, then a time outside `--night`, and then a night of over 24 hours. If several rows are outside `--night`, the message names the earliest that's too early, or else the latest. Files with no rows pass.
 - Columns may come in any order and with any capitals. Other columns, empty rows and the spaces around a cell are ignored, including no-break and zero-width ones.
 - A log can't be a link to a file outside the night's folder.
 - A correction has the whole report, and lists the changes since the last version that went to that person. If that one was never confirmed, there's also a list for each older version, back to the last that was. A table that's added or removed takes one line. An empty cell is called blank, and a cell that really says blank is put in quotes.

@@ -1,7 +1,10 @@
 // The limits on a night's times, which catch most mistyped dates.
 import time
+import ./exposures { Exposure }
 import ./night { Night }
-import ./spans { Span }
+import ./spans { Instant, Span, format_instant }
+
+const day_seconds = 86_400
 
 // Whether something holds of each block, exposure and closure.
 spec fn every_span(night: Night, holds: fn(Span) -> Bool) -> Bool {
@@ -26,4 +29,51 @@ spec fn is_a_day_at_most(night: Night) -> Bool {
 
 pub spec fn is_within_limits(night: Night, date: time.Date) -> Bool {
   is_on_date(night, date) and is_a_day_at_most(night)
+}
+
+pub data Misdated { message: Text }
+
+// A row of any of the three files.
+data Entry { file: Str, line: Int, span: Span }
+
+fn Entry.place(self) -> Text { "{@file}, line {@line}" }
+
+pub fn check(night: Night, date: time.Date) {
+  claim succeeds == is_within_limits(night, date)
+
+  all = entries(night)
+  first = all.min_by(entry => entry.span.start) else return
+  last = all.max_by(entry => entry.span.end) else return
+
+  midnight = date.start_of_day().seconds()
+  if first.span.start < midnight { fail outside(first, first.span.start, date) }
+  if last.span.end > midnight + 2 * day_seconds { fail outside(last, last.span.end, date) }
+
+  // Either end may be the mistake.
+  if last.span.end - first.span.start > day_seconds {
+    from = "{format_instant(first.span.start)} ({first.place()})"
+    to = "{format_instant(last.span.end)} ({last.place()})"
+    fail Misdated { message: "the night is longer than 24 hours, from {from} to {to}" }
+  }
+}
+
+fn entries(night: Night) -> List<Entry> {
+  blocks = night.accounts.flat_map(account => account.proposal.blocks)
+  blocks.map(block => Entry { file: "schedule.csv", line: block.line, span: block.span })
+    + night.observations.map(seen => exposure_entry(seen.exposure))
+    + night.frames.map(frame => exposure_entry(frame.exposure))
+    + night.closures.map(closure => Entry {
+      file: "closures.csv",
+      line: closure.line,
+      span: closure.span,
+    })
+}
+
+fn exposure_entry(exposure: Exposure) -> Entry {
+  Entry { file: "exposures.csv", line: exposure.line, span: exposure.span }
+}
+
+fn outside(entry: Entry, instant: Instant, date: time.Date) -> Misdated {
+  limits = "the 48 hours from 00:00 UTC on --night {date}"
+  Misdated { message: "{entry.place()}: {format_instant(instant)} is outside {limits}" }
 }

@@ -5,6 +5,7 @@ import cli
 import io
 import time
 import ./closures
+import ./dates
 import ./email { Email }
 import ./exposures
 import ./history { Sent }
@@ -75,6 +76,7 @@ fn read_history(folder: Path, date: time.Date) -> Map<Text, Sent> {
 
 fn plan_deliveries(options: Options, settled: Night) -> List<plan.Delivery> {
   records = read_history(options.folder.path(), options.night)
+  dates.check(settled, options.night) catch e { fail BadInput { message: e.message } }
   for email in options.resend {
     if not records.has(email.key()) {
       fail BadInput { message: "--resend: nothing was sent to {email}" }
