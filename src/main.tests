@@ -14,6 +14,7 @@ const summary_text: [u8] = embed "../test/expected/summary.txt"
 const ann_text: [u8] = embed "../test/expected/ann.txt"
 const far_east_text: [u8] = embed "../test/expected/far_east.txt"
 const far_west_text: [u8] = embed "../test/expected/far_west.txt"
+const standards_text: [u8] = embed "../test/expected/standards.txt"
 const command = "night --night 2027-01-06 --from night@example.org --director dir@example.org"
 
 fn example_files() -> List<(Str, [u8])> {
@@ -793,6 +794,56 @@ test "files with no rows pass for any night" with scenarios {
     date = each("0000-01-01", "2027-01-06", "9999-12-31")
     expect run_command(command.replace("2027-01-06", date)).exit_code == 0
     expect mail_counts(since) == [1, 0, 0]
+  })
+}
+
+test "a standard star that was taken with the dome shut is in no investigator's report"
+    with scenarios {
+  with_night(() => {
+    correct("exposures.csv", "e7,", "e8,2027-01-07T00:10:00Z,300,standard,SPEC,red,\ne7,")
+    since = checkpoint()
+    expect run_command(command).exit_code == 0
+    expect mail_to(since, "ann@example.org") == [ann_text.utf8_lossy()]
+    expect mail_to(since, "dir@example.org")[0].contains(
+      "e8     2027-01-07T00:10:00Z  SPEC        red    standard       300  the observatory\n"
+    )
+  })
+}
+
+// e3 has one open second, e4 has no length, e5 is a flat, and e6 is covered by two closures.
+test "the observatory pays for a standard star only if it lasts and is wholly in closures"
+    with scenarios {
+  with_night(() => {
+    write_file(
+      "night/schedule.csv",
+      """
+        proposal,investigator,email,instrument,start,end,allocation
+        P1,Ann Okafor,ann@example.org,CAM,2027-01-06T22:00:00Z,2027-01-06T23:00:00Z,36000
+        P2,Bo Lindqvist,bo@example.org,CAM,2027-01-06T23:00:00Z,2027-01-07T01:00:00Z,7200
+        """,
+    )
+    write_file(
+      "night/exposures.csv",
+      """
+        id,start,duration,type,instrument,setup,proposal
+        e1,2027-01-06T22:00:00Z,1200,science,CAM,r,P1
+        e2,2027-01-06T23:00:00Z,600,science,CAM,r,P2
+        e3,2027-01-06T23:29:59Z,100,standard,CAM,r,
+        e4,2027-01-06T23:35:00Z,0,standard,CAM,r,
+        e5,2027-01-06T23:40:00Z,60,flat,CAM,r,
+        e6,2027-01-06T23:55:00Z,600,standard,CAM,r,
+        """,
+    )
+    write_file(
+      "night/closures.csv",
+      """
+        start,end,reason
+        2027-01-06T23:30:00Z,2027-01-07T00:00:00Z,wind
+        2027-01-07T00:00:00Z,2027-01-07T00:05:00Z,humidity
+        """,
+    )
+    expect run_command("{command} --dry-run")
+      == CommandResult { stdout: standards_text.utf8_lossy() }
   })
 }
 
