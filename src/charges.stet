@@ -53,6 +53,14 @@ pub spec fn Frame.adds_up(self) -> Bool {
   maps.sum(@shares, share => share) + @observatory == @exposure.span.seconds()
 }
 
+// A standard star that lasts a second or more, with every second inside some closure.
+pub spec fn Frame.saw_no_star(self, is_closed: fn(Int) -> Bool) -> Bool {
+  span = @exposure.span
+  @kind is :standard
+    and span.start < span.end
+    and every second in span.start..span.end { is_closed(second) }
+}
+
 // A frame is shared by just the proposals whose science it served, and if there are any, the
 // observatory pays for none of it.
 pub spec fn Frame.is_paid_by_those_served(self, observations: [Observation]) -> Bool {

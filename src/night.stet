@@ -93,6 +93,13 @@ pub fn settle(schedule: Schedule, exposures: [Exposure], closures: [Closure]) ->
       and frame.has_leftovers_in_order(result.observations)
   }
 
+  // No proposal pays for a standard star that was taken wholly with the dome closed.
+  claim every frame in result.frames {
+    if frame.saw_no_star(second => is_closed(closures, second)) {
+      frame.shares.is_empty() and frame.observatory == frame.exposure.span.seconds()
+    }
+  }
+
   // An account has its own science and shares, and each closed second of its own time.
   claim every account in result.accounts {
     account.science == own_science(result.observations, account.id)

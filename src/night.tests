@@ -8,7 +8,7 @@ type Id = p1 | p10 | p2
 type Optics = cam_r | cam_g | spec_r
 type Second = Int where 0 <= it <= 24
 data Stretch { start: Second, length: Second }
-data Shot { when: Stretch, optics: Optics, science_for: Id? }
+data Shot { when: Stretch, optics: Optics, science_for: Id?, is_standard: Bool = false }
 
 fn Stretch.span(self) -> Span { Span { start: @start, end: @start + @length } }
 fn Stretch.has(self, second: Int) -> Bool { @start <= second < @start + @length }
@@ -41,7 +41,11 @@ fn Shot.exposure(self, id: Str) -> Exposure {
       instrument: if @optics is :spec_r { "SPEC" } else { "CAM" },
       name: if @optics is :cam_g { "g" } else { "r" },
     },
-    purpose: if @science_for is some(owner) { :science(owner.name) } else { :calibration(:flat) },
+    purpose: if @science_for is some(owner) {
+      :science(owner.name)
+    } else {
+      :calibration(if @is_standard { :standard } else { :flat })
+    },
   }
 }
 
@@ -56,6 +60,16 @@ fn model_science(shots: [Shot], closures: [Stretch], id: Id, optics: Optics) -> 
   }
 
   seconds
+}
+
+// The observatory pays for a standard that the dome was never open for.
+fn model_shared_seconds(frame: Shot, closures: [Stretch]) -> Int {
+  for second in 0..48 {
+    is_open = not closures.any(closure => closure.has(second))
+    if frame.when.has(second) and (is_open or not frame.is_standard) { return frame.when.length }
+  }
+
+  0
 }
 
 // It hands out a frame a second at a time, to whoever is furthest below their exact share.
@@ -99,7 +113,7 @@ test "each account matches a model that works a second at a time" (
   frames = shots.filter(shot => shot.science_for is none)
   shares = frames.map(
     frame => model_shares(
-      frame.when.length,
+      model_shared_seconds(frame, closures),
       Id.all.map(id => model_science(shots, closures, id, frame.optics)),
     )
   )
