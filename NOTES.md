@@ -3,7 +3,6 @@
 ## Open questions about the spec
 - **Is an exposure that a closure cuts short science, or lost?** Here it's science for the seconds that the dome was open, and the rest is lost to weather. It's classed as lost only if the dome was closed for all of it.
 - **What is a proposal's time lost to weather?** Nobody exposes with the dome shut, so counting only spoiled exposures would report a closed night as no loss. Here it's each closed second that falls in the proposal's scheduled blocks or in its science exposures, counted once.
-- **Is a calibration that was taken during a closure charged?** Here it is, in full, since darks, arcs and dome flats don't need the sky. So is a standard star, which does. The alternative is for the observatory to pay for that.
 - **Does "exactly one message" forbid a correction?** Here it means one for each version of a report. A rerun mails only the people whose report has changed.
 - **Who is one investigator?** Here it's one address, whatever its capitals, however its accents are typed, and with its domain in either form. A person who is scheduled under two addresses gets a message at each.
 - **Should a withdrawal that the relay refuses be given up?** Here it isn't. If a mistyped address was accepted once and is refused from then on, each rerun exits with 1, until its file in sent/ is removed by hand. The alternative is to warn once.
@@ -17,9 +16,11 @@
 6. My message has all of my proposals, and nobody else's.
 7. If a corrected log changes my report, I'm told what changed.
 8. No mail goes out for a night that has a time outside the two limits in README.md.
+9. I never pay for a standard star that was taken wholly with the dome closed.
 
 ## Other rules
 - A calibration serves all of the night's science with the same instrument and setup, before or after it. Both have to be spelled alike, capitals included, and a blank setup is a setup like any other.
+- A standard star that lasts a second or more, with every second inside some closure, serves no science. The observatory pays for it, and it's in no investigator's report. Any other calibration is charged in full, even if it was taken during a closure.
 - A calibration's own proposal column is ignored.
 - Proposal ids compare as text, so P10 wins a tie with P2.
 - Every closure counts as weather, whatever its reason. It includes its start and not its end, and closures may overlap.

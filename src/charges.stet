@@ -61,11 +61,17 @@ pub spec fn Frame.saw_no_star(self, is_closed: fn(Int) -> Bool) -> Bool {
     and every second in span.start..span.end { is_closed(second) }
 }
 
-// A frame is shared by just the proposals whose science it served, and if there are any, the
-// observatory pays for none of it.
-pub spec fn Frame.is_paid_by_those_served(self, observations: [Observation]) -> Bool {
+// Only a proposal whose science a frame served has a share, and then the observatory has none.
+pub spec fn Frame.is_paid_only_by_those_served(self, observations: [Observation]) -> Bool {
   (@shares.is_empty() or @observatory == 0) and every id: Text {
-    @shares.has(id) == (science_of(observations, @exposure.setup, id) > 0)
+    if @shares.has(id) { science_of(observations, @exposure.setup, id) > 0 }
+  }
+}
+
+// Each proposal that had science with the frame's setup has a share.
+pub spec fn Frame.is_shared_by_all_served(self, observations: [Observation]) -> Bool {
+  every id: Text {
+    if science_of(observations, @exposure.setup, id) > 0 { @shares.has(id) }
   }
 }
 
@@ -107,13 +113,21 @@ pub fn charge(exposures: [Exposure], closed: ClosedTimes) -> Charges {
 
   // Each frame is charged by the rules above.
   claim every frame in result.frames { frame.adds_up() }
-  claim every frame in result.frames { frame.is_paid_by_those_served(result.observations) }
+  claim every frame in result.frames { frame.is_paid_only_by_those_served(result.observations) }
+  claim every frame in result.frames {
+    if frame.saw_no_star(second => closed.has(second)) {
+      frame.shares.is_empty()
+    } else {
+      frame.is_shared_by_all_served(result.observations)
+    }
+  }
+
   claim every frame in result.frames { frame.is_in_proportion(result.observations) }
   claim every frame in result.frames { frame.has_leftovers_in_order(result.observations) }
 
   observations = exposures.filter_map(exposure => observe(exposure, closed))
   served = science_by_setup(observations)
-  frames = exposures.filter_map(exposure => charge_frame(exposure, served))
+  frames = exposures.filter_map(exposure => charge_frame(exposure, served, closed))
   Charges { observations, frames }
 }
 
@@ -165,8 +179,8 @@ spec fn recorded_total(by_setup: Map<Setup, Served>, setup: Setup) -> Int {
   served.values().sum()
 }
 
-// Returns none for science. A frame needs no sky, so it's charged in full even inside a closure.
-fn charge_frame(exposure: Exposure, by_setup: Map<Setup, Served>) -> Frame? {
+// Returns none for science.
+fn charge_frame(exposure: Exposure, by_setup: Map<Setup, Served>, closed: ClosedTimes) -> Frame? {
   claim if result is some(frame) {
     every id, share in frame.shares {
       is_within_a_second(
@@ -188,7 +202,10 @@ fn charge_frame(exposure: Exposure, by_setup: Map<Setup, Served>) -> Frame? {
 
   :calibration(kind) = exposure.purpose else return none
   duration = exposure.span.seconds()
-  if by_setup.get(exposure.setup) is some(served) and not served.is_empty() {
+
+  // Only a standard star needs the sky. Any other frame serves science even from inside a closure.
+  is_blind = kind is :standard and duration > 0 and closed.covers(exposure.span)
+  if not is_blind and by_setup.get(exposure.setup) is some(served) and not served.is_empty() {
     Frame { exposure, kind, shares: shares.apportion(duration, served), observatory: 0 }
   } else {
     Frame { exposure, kind, shares: Map(), observatory: duration }

@@ -88,7 +88,7 @@ pub fn settle(schedule: Schedule, exposures: [Exposure], closures: [Closure]) ->
   // Each frame is charged by the spec's rules.
   claim every frame in result.frames {
     frame.adds_up()
-      and frame.is_paid_by_those_served(result.observations)
+      and frame.is_paid_only_by_those_served(result.observations)
       and frame.is_in_proportion(result.observations)
       and frame.has_leftovers_in_order(result.observations)
   }
@@ -98,6 +98,12 @@ pub fn settle(schedule: Schedule, exposures: [Exposure], closures: [Closure]) ->
     if frame.saw_no_star(second => is_closed(closures, second)) {
       frame.shares.is_empty() and frame.observatory == frame.exposure.span.seconds()
     }
+  }
+
+  // Any other frame is shared by everyone who had science with its setup.
+  claim every frame in result.frames {
+    frame.saw_no_star(second => is_closed(closures, second))
+      or frame.is_shared_by_all_served(result.observations)
   }
 
   // An account has its own science and shares, and each closed second of its own time.

@@ -74,6 +74,22 @@ pub fn ClosedTimes.seconds_in(self, span: Span) -> Size {
   closed
 }
 
+pub fn ClosedTimes.covers(self, span: Span) -> Bool {
+  claim result == every second in span.start..span.end { @has(second) }
+
+  proof counts_all_only_if_closed(self, span.start, span.end)
+  @seconds_in(span) == span.seconds()
+}
+
+proof fn counts_all_only_if_closed(times: ClosedTimes, from: Int, to: Int) {
+  require from <= to
+  claim (times.count_closed(from, to) == to - from)
+    == every second in from..to { times.has(second) }
+  decreases to - from
+
+  if from < to { counts_all_only_if_closed(times, from, to - 1) }
+}
+
 proof fn skips_open_seconds(times: ClosedTimes, start: Int, from: Int, to: Int) {
   require start <= from <= to
   require every span in times.spans { max(span.start, from) >= min(span.end, to) }

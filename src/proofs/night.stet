@@ -4,7 +4,7 @@ part of night
 // A proposal only has a share of a frame that served its science, and no share is negative.
 proof fn pays_only_with_science(charged: charges.Charges, id: Text) {
   require every frame in charged.frames {
-    frame.is_paid_by_those_served(charged.observations)
+    frame.is_paid_only_by_those_served(charged.observations)
       and frame.is_in_proportion(charged.observations)
   }
 
@@ -59,7 +59,7 @@ proof fn shares_are_all_in_accounts(accounts: [Account], charged: charges.Charge
   }
 
   require every frame in charged.frames {
-    frame.adds_up() and frame.is_paid_by_those_served(charged.observations)
+    frame.adds_up() and frame.is_paid_only_by_those_served(charged.observations)
   }
 
   claim accounts.sum(account => own_shares(charged.frames, account.id))
@@ -105,7 +105,7 @@ proof fn night_adds_up(accounts: [Account], charged: charges.Charges, exposures:
   }
 
   require every frame in charged.frames {
-    frame.adds_up() and frame.is_paid_by_those_served(charged.observations)
+    frame.adds_up() and frame.is_paid_only_by_those_served(charged.observations)
   }
 
   require every seen in charged.observations {
