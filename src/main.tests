@@ -96,6 +96,16 @@ test "a relay that's down is reported for each person" with scenarios {
   })
 }
 
+test "a relay that wants a login gets advice that works" with scenarios {
+  with_night(() => {
+    set_peer("smtp", :status(530))
+    result = run_command(command)
+    expect result.exit_code == 1
+    expect result.stderr.count("(530 ") == 3
+    expect result.stderr.count(". Set SMTP_LOGIN to user:password@HOST\n") == 3
+  })
+}
+
 test "a message that wasn't sent is reported even after `| head` has gone" with scenarios {
   with_night(() => {
     set_peer("smtp", :down)
