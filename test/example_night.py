@@ -16,11 +16,11 @@ assert (result.returncode, mails) == (1, []), result.stderr
 assert result.stderr.count("STARTTLS") == 3, result.stderr
 
 # Once the relay itself is at fault, the remaining messages wait for a rerun.
-relay.greeting = "421 too busy"
+relay.replies = {"greeting": "421 too busy"}
 result, mails = relay.run("night")
 assert (result.returncode, mails, relay.connections) == (1, [], 1), result.stderr
 assert result.stderr.count(": not sent: ") == 3, result.stderr
-relay.greeting = "220 test relay"
+relay.replies = {}
 
 result, mails = relay.run("night")
 assert result.returncode == 0, result.stderr

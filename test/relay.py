@@ -15,12 +15,14 @@ class Session(socketserver.StreamRequestHandler):
 
     def handle(self):
         self.server.connections += 1
-        self.reply(self.server.greeting)
+        self.reply(self.server.replies.get("greeting", "220 test relay"))
         while line := self.rfile.readline():
             verb = line[:4].upper()
             if verb == b"RCPT":
                 recipient = line.decode().split("<")[1].split(">")[0]
-            if verb == b"DATA":
+            if verb.decode() in self.server.replies:
+                self.reply(self.server.replies[verb.decode()])
+            elif verb == b"DATA":
                 self.reply("354 go on")
                 self.receive(recipient)
             elif verb == b"EHLO" and self.server.tls:
@@ -45,6 +47,9 @@ class Session(socketserver.StreamRequestHandler):
     def receive(self, recipient):
         lines = []
         for line in self.rfile:
+            if line == b".\r\n" and "." in self.server.replies:
+                self.reply(self.server.replies["."])
+                return
             if line == b".\r\n" and recipient in self.server.refused:
                 self.reply("550 5.1.1 no such mailbox")
                 return
@@ -60,7 +65,7 @@ class Relay(socketserver.TCPServer):
     def __init__(self):
         super().__init__(("127.0.0.1", 0), Session)
         self.refused = []  # Mail to these is refused at the last moment, once it has all arrived.
-        self.greeting = "220 test relay"
+        self.replies = {}  # These replace its answer to a verb, to the final "." or its "greeting".
         self.tls = None  # With a context here, it offers STARTTLS and then a login.
         self.password = None
         threading.Thread(target=self.serve_forever, daemon=True).start()
