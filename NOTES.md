@@ -37,4 +37,5 @@
 - Someone whom a correction takes out of the night, or a director who is replaced, is told once that their report is withdrawn.
 - An unconfirmed message makes each rerun exit with 1, until it's resent or corrected.
 - A refused address holds up nobody else. If the relay itself is at fault, the remaining messages wait for a rerun.
+- A 530 from the relay, at any step, gets the advice to set `SMTP_LOGIN`, and to leave out `--no-tls` if that was given. A relay that refuses this host's name gets the advice to check the domain of `--from`.
 - A second run on the same folder waits for the first.

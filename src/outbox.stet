@@ -7,6 +7,7 @@ import ./history { Sent }
 import ./letters { Letter }
 import ./message { Message }
 import ./plan { Delivery }
+import ./refusals
 
 pub type Outcome = sent | up_to_date | not_sent(reason: Text) | unconfirmed(reason: Text)
 
@@ -14,6 +15,7 @@ pub unique type Outbox {
   relay: mail.Relay,
   sender: Email,
   folder: Path,
+  use_tls: Bool,
   // Once the relay itself is at fault, more tries would only wait, or get the login locked.
   relay_fault: Text? = none,
 }
@@ -45,7 +47,7 @@ pub fn Outbox.new(folder: Path, sender: Email, use_tls: Bool) -> Outbox {
     relay = relay.with_login_from_env("SMTP_LOGIN") catch _ { fail BadSetting.bad_login }
   }
 
-  Outbox { relay, sender, folder }
+  Outbox { relay, sender, folder, use_tls }
 }
 
 pub fn Outbox.deliver(edit self, delivery: Delivery) -> Outcome {
@@ -126,7 +128,7 @@ fn Outbox.send(edit self, letter: Letter, message: Message, earlier: Sent?) -> O
     true
   })
 
-  if verdict is :busy(e) { @relay_fault = "{e}" }
+  if verdict is :busy(e) { @relay_fault = refusals.explain("{e}", @use_tls) }
   match verdict {
     :done(_) => {
       history.save(@folder, Sent { to: letter.to, message, is_confirmed: true }) catch e {
@@ -137,7 +139,7 @@ fn Outbox.send(edit self, letter: Letter, message: Message, earlier: Sent?) -> O
     }
     :outcome_unknown(e) => :unconfirmed("{e}")
     :retry(refusal) | :busy(refusal) | :give_up(refusal, _) => {
-      reason = disk_fault else "{refusal}"
+      reason = disk_fault else refusals.explain("{refusal}", @use_tls)
       if is_marked {
         history.restore(@folder, letter.to, earlier) catch e {
           return :not_sent("{reason}, and a rerun may take it for unconfirmed: {e.unquoted()}")
