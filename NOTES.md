@@ -32,7 +32,7 @@
 - The first mistake in a file stops the run before any mail. These are mistakes: a blank cell (even a closure's reason, but not a setup or a calibration's proposal), a column that's read and named twice, a repeated exposure id, two exposures at once on one instrument, an exposure of over a day, a fraction of a second, an unknown type, a control character, science for a proposal that isn't scheduled on that instrument, and rows of one proposal that disagree on its investigator, address or allocation.
 - A mistake in a file or in sent/ is reported first, then a time outside `--night`, and then a night of over 24 hours. If several rows are outside `--night`, the message names the earliest that's too early, or else the latest. Files with no rows pass.
 - Columns may come in any order and with any capitals. Other columns, empty rows and the spaces around a cell are ignored, including no-break and zero-width ones.
-- A log can't be a link to a file outside the night's folder.
+- A log can't be a link to a file outside the night's folder, and the message says to copy the file into the folder. A link into a subfolder that can't be searched gets that message too.
 - A correction has the whole report, and lists the changes since the last version that went to that person. If that one was never confirmed, there's also a list for each older version, back to the last that was. A table that's added or removed takes one line. An empty cell is called blank, and a cell that really says blank is put in quotes.
 - Someone whom a correction takes out of the night, or a director who is replaced, is told once that their report is withdrawn.
 - An unconfirmed message makes each rerun exit with 1, until it's resent or corrected.

@@ -2,6 +2,7 @@
 //
 // Reads a night's logs, mails each investigator and the director, and prints a summary.
 import cli
+import file_details
 import io
 import time
 import ./closures
@@ -41,10 +42,28 @@ Options is cli.Cli {
 data BadInput { message: Text }
 
 fn read_log<T: Owned>(folder: Path, name: Str, parse: fn(Str) -> T fails BadLine) -> T {
-  text = io.read_text("{folder}/{name}") catch e { fail BadInput { message: "{e.unquoted()}" } }
+  text = io.read_text("{folder}/{name}") catch e {
+    if e.reason is :denied and links_outside(folder, name) {
+      advice = "Remove the link, and copy the file into the folder"
+      fail BadInput { message: "{name} links outside the night's folder. {advice}" }
+    }
+
+    fail BadInput { message: "{e.unquoted()}" }
+  }
+
   parse(text) catch e {
     fail BadInput { message: "{name}, line {e.line}: {e.message}" }
   }
+}
+
+// Reading such a link is denied, just as reading a file with the wrong permissions is.
+fn links_outside(folder: Path, name: Str) -> Bool uses files.read {
+  // In a folder that can't be searched, resolving any name is denied.
+  stat = io.stat_no_follow("{folder}/{name}") catch _ { return false }
+  if stat?.kind != :link { return false }
+
+  _ = file_details.resolve_inside(folder, name, :follow) catch e { return e.reason is :denied }
+  false
 }
 
 fn read_night(folder: Path) -> Night {
@@ -165,7 +184,14 @@ fn run(options: Options) -> u8 {
   // A dry run sends nothing and records nothing.
   claim if options.dry_run { Outbox.deliver never called }
   claim never uses network except [Outbox.deliver]
-  claim never uses files except [Outbox.deliver, io.lock, io.read, io.read_text, io.list_names]
+  claim never uses files except [
+    Outbox.deliver,
+    io.lock,
+    io.read,
+    io.read_text,
+    io.list_names,
+    links_outside,
+  ]
 
   // Nothing is mailed without a plan for --night, which only a night within the limits can have.
   claim before Outbox.deliver(_, _) { plan.deliveries(date: options.night) returned _ }

@@ -883,6 +883,7 @@ table Obstacle   | target: Str?       | message: Str {
   to_nothing     | "gone.csv"         | "night/log.csv: no such file or folder"
   to_unreadable  | "private.csv"      | "night/log.csv: access is denied"
   unreadable     | none               | "night/log.csv: access is denied"
+  unsearchable   | none               | "night/log.csv: access is denied"
 }
 
 fn mistake_in_log() -> Text {
@@ -901,11 +902,13 @@ test "just a log that links outside the folder gets the advice to copy it"
   obstacle = each(Obstacle.all)
   if obstacle.target is some(target) {
     file_details.make_symlink(system.any_path(target), "night/log.csv")
-    Fs.denied = ["night/private.csv"]
   } else {
     Fs.files["night/log.csv"] = copy closures_csv
-    Fs.denied = ["night/log.csv"]
   }
+
+  // A file's permissions stop it from being read, and not from being looked up.
+  if obstacle is :to_unreadable | :unreadable { Fs.read.answer_next(:failed(:denied)) }
+  if obstacle is :unsearchable { Fs.denied = ["night/log.csv"] }
 
   expect mistake_in_log() == obstacle.message
 }
