@@ -251,6 +251,40 @@ test "someone who was mailed by mistake is told so, once" with scenarios {
   })
 }
 
+fn record_path(key: Str) -> Text { "night/sent/{codec.hex(sha256.sha256(key))}.json" }
+
+test "a withdrawal that's refused for good is retried until the file that's named is removed"
+    with scenarios {
+  with_night(() => {
+    correct("schedule.csv", "bo@example.org", "ob@example.org")
+    expect run_command(command).exit_code == 0
+    correct("schedule.csv", "ob@example.org", "bo@example.org")
+    set_peer("smtp", :status(451))
+    expect not run_command(command).stderr.contains("sent/")
+
+    set_peer("smtp", :status(550))
+    refused = "not sent: the mail was refused (550 at recipients)"
+    path = record_path("ob@example.org")
+    for _ in 0..2 {
+      result = run_command(command)
+      expect result.exit_code == 1
+      expect result.stderr == """
+        night-report: dir@example.org: {refused}
+        night-report: bo@example.org: {refused}
+        night-report: ob@example.org: {refused}. To give up this withdrawal, remove {path}
+
+        """
+    }
+
+    remove_file(path)
+    set_peer("smtp", :ok)
+    since = checkpoint()
+    expect run_command(command).exit_code == 0
+    expect mail_counts(since) == [1, 0, 1]
+    expect mail_to(since, "ob@example.org").is_empty()
+  })
+}
+
 test "a replaced director loses the summary, and keeps any report of their own" with scenarios {
   with_night(() => {
     expect run_command(command).exit_code == 0
