@@ -462,8 +462,8 @@ test "any series of corrections and reruns matches a model of each inbox" (runs:
       }
 
       since = checkpoint()
-      exit_code = run_command(arguments).exit_code
-      var is_any_refused = false
+      result = run_command(arguments)
+      var is_any_refused = false, refused_withdrawals = 0
       for person in Person.all {
         texts = mail_to(since, person.address())
         told = owed(run, person, model.get(person)) else {
@@ -473,6 +473,14 @@ test "any series of corrections and reruns matches a model of each inbox" (runs:
 
         if run.relay == :refuses {
           is_any_refused = true
+          if told.facts.is_empty() {
+            refused_withdrawals += 1
+            expect result.stderr.lines().any(line => {
+              line.starts_with("night-report: {person.address()}: not sent: ")
+                and line.ends_with(" remove {record_path(person.address())}")
+            })
+          }
+
           continue
         }
 
@@ -494,7 +502,8 @@ test "any series of corrections and reruns matches a model of each inbox" (runs:
       }
 
       is_done = not is_any_refused and model.all((_, told) => told.is_confirmed)
-      expect exit_code == if is_done { 0 } else { 1 }
+      expect result.exit_code == if is_done { 0 } else { 1 }
+      expect result.stderr.count("sent/") == refused_withdrawals
     }
   })
 }

@@ -1,6 +1,8 @@
 #!/usr/bin/env python3
 """Has the relay refuse at each step with each kind of code, and reads the warnings."""
+import hashlib
 import itertools
+import re
 import shutil
 from pathlib import Path
 
@@ -13,6 +15,22 @@ CODES = ["421", "450 4.2.1", "501", "530", "530 5.7.0", "535", "550", "550 5.1.1
 shutil.copytree(Path(__file__).parent.parent / "example", "night")
 relay = Relay()
 
+# Bo's address is mistyped and then corrected, so that each run below has a withdrawal to send.
+schedule = Path("night/schedule.csv")
+corrected = schedule.read_text()
+schedule.write_text(corrected.replace("bo@", "ob@"))
+assert relay.run("night")[0].returncode == 0
+schedule.write_text(corrected)
+
+
+def record(key):
+    return f"night/sent/{hashlib.sha256(key.encode()).hexdigest()}.json"
+
+
+def offered(warning):
+    return re.findall(r"\S*sent/\S*json", warning)
+
+
 for verbs, code in itertools.product(STEPS, CODES):
     relay.replies = {verb: f"{code} (530 at recipients)" for verb in verbs}  # The text is a decoy.
     result, mails = relay.run("night")
@@ -24,3 +42,27 @@ for verbs, code in itertools.product(STEPS, CODES):
         # A login is refused with --no-tls, so the advice has to cover that too.
         advice = "Set SMTP_LOGIN to user:password@HOST, and leave out --no-tls"
         assert warning.endswith(advice) == code.startswith("530"), (verbs, warning)
+
+        # A refusal before RCPT is about the relay or the sender, and not about this message.
+        is_for_good = code[0] == "5" and code[:3] != "530" and verbs[0] in ["RCPT", "DATA", "."]
+        is_withdrawal = warning.startswith("night-report: ob@example.org: ")
+        expected = [record("ob@example.org")] if is_for_good and is_withdrawal else []
+        assert offered(warning) == expected, (verbs, warning)
+
+relay.replies = {}
+assert relay.run("night")[0].returncode == 0
+
+# An earlier release named this record by another key. If the relay has SMTPUTF8, the refusal comes
+# after a save, which leaves a second file. Either way, removing what's named ends the retries.
+former, current = record("zoë@müller.de"), record("zoë@xn--mller-kva.de")
+relay.refused = ["zoë@müller.de", "zoë@xn--mller-kva.de"]
+for hello, files in ("250 ok", [former]), ("250-ok\r\n250 SMTPUTF8", [former, current]):
+    Path(former).write_text(
+        Path(record("bo@example.org")).read_text().replace("bo@example.org", "zoë@müller.de"))
+    relay.replies = {"EHLO": hello}
+    result, _ = relay.run("night")
+    assert (result.returncode, sorted(offered(result.stderr))) == (1, sorted(files)), result.stderr
+    for path in files:
+        Path(path).unlink()
+    result, mails = relay.run("night")
+    assert (result.returncode, mails) == (0, []), result.stderr
