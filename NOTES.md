@@ -5,7 +5,6 @@
 - **What is a proposal's time lost to weather?** Nobody exposes with the dome shut, so counting only spoiled exposures would report a closed night as no loss. Here it's each closed second that falls in the proposal's scheduled blocks or in its science exposures, counted once.
 - **Does "exactly one message" forbid a correction?** Here it means one for each version of a report. A rerun mails only the people whose report has changed.
 - **Who is one investigator?** Here it's one address, whatever its capitals, however its accents are typed, and with its domain in either form. A person who is scheduled under two addresses gets a message at each.
-- **Should a withdrawal that the relay refuses be given up?** Here it isn't. If a mistyped address was accepted once and is refused from then on, each rerun exits with 1, until its file in sent/ is removed by hand. The alternative is to warn once.
 
 ## Rules that must always hold
 1. The charges for a calibration frame add up to exactly its duration.
@@ -35,6 +34,8 @@
 - A log can't be a link to a file outside the night's folder, and the message says to copy the file into the folder. A link into a subfolder that can't be searched gets that message too.
 - A correction has the whole report, and lists the changes since the last version that went to that person. If that one was never confirmed, there's also a list for each older version, back to the last that was. A table that's added or removed takes one line. An empty cell is called blank, and a cell that really says blank is put in quotes.
 - Someone whom a correction takes out of the night, or a director who is replaced, is told once that their report is withdrawn.
+- A withdrawal that the relay refuses is tried again by each rerun, which exits with 1. If it's refused for good, the warning names the file in sent/ whose removal gives it up, or each of them if an earlier release left another. No other warning offers that.
+- A refusal is for good if it's a 5xx, other than 530, in answer to the recipient or the message, or if the relay can't take the address at all. A refusal of this host, the login or the sender isn't.
 - An unconfirmed message makes each rerun exit with 1, until it's resent or corrected.
 - A refused address holds up nobody else. If the relay itself is at fault, the remaining messages wait for a rerun.
 - A 530 from the relay, at any step, gets the advice to set `SMTP_LOGIN`, and to leave out `--no-tls` if that was given. A relay that refuses this host's name gets the advice to check the domain of `--from`.

@@ -46,14 +46,9 @@ pub fn load(folder: Path) -> Map<Text, Sent> {
     every key, sent in result { sent.to.key() == key }
   }
 
-  names = io.list_names("{folder}/sent") catch io.Error { reason: :missing, .. } { return Map() }
   var records = Map<Text, Sent>()
-  for name in names {
-    if not name.ends_with(".json") { continue }
-    sent = json.decode_saved<Sent>(io.read("{folder}/sent/{name}")) catch json.Error(e) {
-      fail Damaged { name, reason: "{e}" }
-    }
-
+  for name in record_names(folder) {
+    sent = read_record(folder, name)
     if name == file_name(sent.to.key()) {
       records[sent.to.key()] = sent
     } else if name == file_name(unicode.lower(sent.to.address.as_str())) {
@@ -65,6 +60,29 @@ pub fn load(folder: Path) -> Map<Text, Sent> {
   }
 
   records
+}
+
+// Returns the names of the files in sent/ for each of these keys. A record that an earlier release
+// named stays beside any that replaced it, and would count again if just that one were removed.
+pub fn files_of(folder: Path, keys: Set<Text>) -> Map<Text, List<Text>> {
+  var files = Map<Text, List<Text>>()
+  for name in record_names(folder) {
+    key = read_record(folder, name).to.key()
+    if keys.has(key) { files.get_or_insert(key, []).push(name) }
+  }
+
+  files
+}
+
+fn record_names(folder: Path) -> List<Text> {
+  names = io.list_names("{folder}/sent") catch io.Error { reason: :missing, .. } { return [] }
+  names.filter(name => name.ends_with(".json"))
+}
+
+fn read_record(folder: Path, name: Str) -> Sent {
+  json.decode_saved<Sent>(io.read("{folder}/sent/{name}")) catch json.Error(e) {
+    fail Damaged { name, reason: "{e}" }
+  }
 }
 
 pub fn save(folder: Path, sent: Sent) {

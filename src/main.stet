@@ -136,7 +136,12 @@ fn send_reports(options: Options) -> u8 {
   is_printed = print(output)
 
   // These come last, so that a long summary doesn't scroll them away.
-  for at, delivery in deliveries { warn_unless_sent(delivery.letter.to.key(), outcomes[at]) }
+  removable = files_of_refused_withdrawals(folder, deliveries, outcomes)
+  for at, delivery in deliveries {
+    key = delivery.letter.to.key()
+    paths = (copy removable.get(key) else []).map(name => "{folder}/sent/{name}")
+    warn_unless_sent(key, outcomes[at], paths)
+  }
 
   if outcomes.any(outcome => outcome is not :sent | :up_to_date) { return 1 }
   if is_printed { 0 } else { 3 }
@@ -147,7 +152,7 @@ fn progress(delivery: plan.Delivery, outcome: outbox.Outcome) -> Text {
   var text: Text = match outcome {
     :sent => "{key}: sent\n"
     :up_to_date => "{key}: already sent, and nothing has changed\n"
-    :not_sent(_) | :unconfirmed(_) => ""
+    :not_sent(_, _) | :unconfirmed(_) => ""
   }
 
   if delivery.step is :send(message) and message.version > 1 {
@@ -168,10 +173,35 @@ fn print(text: Str) -> Bool {
   true
 }
 
-fn warn_unless_sent(key: Str, outcome: outbox.Outcome) {
+// Returns the files in sent/ for each address whose withdrawal the relay has refused for good.
+fn files_of_refused_withdrawals(
+  folder: Path,
+  deliveries: [plan.Delivery],
+  outcomes: [outbox.Outcome],
+) -> Map<Text, List<Text>> {
+  var keys = Set<Text>()
+  for at, delivery in deliveries {
+    is_withdrawal = delivery.step is :send(message) and message.is_withdrawal()
+    if is_withdrawal and outcomes[at] is :not_sent(_, true) { keys.add(delivery.letter.to.key()) }
+  }
+
+  if keys.is_empty() { return Map() }
+
+  // The folder is read again, since putting a record back may have added a file.
+  history.files_of(folder, keys) catch _ {
+    warn("sent/ couldn't be read again, to find the files of the withdrawals that were refused")
+    Map()
+  }
+}
+
+fn warn_unless_sent(key: Str, outcome: outbox.Outcome, removable: [Text]) {
   match outcome {
     :sent | :up_to_date => {}
-    :not_sent(reason) => warn("{key}: not sent: {reason}")
+    :not_sent(reason, _) if removable.is_empty() => warn("{key}: not sent: {reason}")
+    :not_sent(reason, _) => {
+      advice = "To give up this withdrawal, remove {removable.join(" and ")}"
+      warn("{key}: not sent: {reason}. {advice}")
+    }
     :unconfirmed(reason) => {
       warn("{key}: may have been sent: {reason}. If it didn't arrive, rerun with --resend {key}")
     }

@@ -19,10 +19,12 @@ pub fn Message.subject(self) -> Text {
   "Corrected observing report for the night of {@night} (version {@version})"
 }
 
+pub fn Message.is_withdrawal(self) -> Bool { @report.is_empty() }
+
 // A correction has the whole report too, since its reader may never have had the version before.
 pub fn Message.text(self) -> Text {
   var text = "{@subject()}\n\n"
-  if @report.is_empty() {
+  if @is_withdrawal() {
     return "{text}Your earlier report is withdrawn. As corrected, this night has nothing for you.\n"
   }
 

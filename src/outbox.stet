@@ -9,7 +9,11 @@ import ./message { Message }
 import ./plan { Delivery }
 import ./refusals
 
-pub type Outcome = sent | up_to_date | not_sent(reason: Text) | unconfirmed(reason: Text)
+pub type Outcome =
+  | sent
+  | up_to_date
+  | not_sent(reason: Text, is_for_good: Bool)
+  | unconfirmed(reason: Text)
 
 pub unique type Outbox {
   relay: mail.Relay,
@@ -68,7 +72,7 @@ pub fn Outbox.deliver(edit self, delivery: Delivery) -> Outcome {
   claim (result is :up_to_date) == (delivery.step is :up_to_date)
 
   // Nor is a message that may have gone reported as not sent.
-  claim if result is :not_sent(_) {
+  claim if result is :not_sent(_, _) {
     mail.try_send_smtp_if never returned :done(_) | :outcome_unknown(_)
   }
 
@@ -104,7 +108,7 @@ pub fn Outbox.deliver(edit self, delivery: Delivery) -> Outcome {
   }
 
   // A message that wasn't sent isn't left on record, unless the disk fails.
-  claim result is not :not_sent(_) or history.save never called or history.restore called
+  claim result is not :not_sent(_, _) or history.save never called or history.restore called
 
   match delivery.step {
     :up_to_date => :up_to_date
@@ -114,7 +118,7 @@ pub fn Outbox.deliver(edit self, delivery: Delivery) -> Outcome {
 }
 
 fn Outbox.send(edit self, letter: Letter, message: Message, earlier: Sent?) -> Outcome {
-  if @relay_fault is some(reason) { return :not_sent(reason) }
+  if @relay_fault is some(reason) { return :not_sent(reason, false) }
 
   record = Sent.unconfirmed(letter.to, message, earlier)
   var is_marked = false, disk_fault: Text? = none
@@ -140,13 +144,15 @@ fn Outbox.send(edit self, letter: Letter, message: Message, earlier: Sent?) -> O
     :outcome_unknown(e) => :unconfirmed("{e}")
     :retry(refusal) | :busy(refusal) | :give_up(refusal, _) => {
       reason = disk_fault else refusals.explain("{refusal}", @use_tls)
+      is_for_good = refusals.is_for_good(verdict)
       if is_marked {
         history.restore(@folder, letter.to, earlier) catch e {
-          return :not_sent("{reason}, and a rerun may take it for unconfirmed: {e.unquoted()}")
+          doubt = "a rerun may take it for unconfirmed: {e.unquoted()}"
+          return :not_sent("{reason}, and {doubt}", is_for_good)
         }
       }
 
-      :not_sent(reason)
+      :not_sent(reason, is_for_good)
     }
   }
 }
