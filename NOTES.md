@@ -1,10 +1,7 @@
 # Notes
 
 ## Open questions about the spec
-- **Is an exposure that a closure cuts short science, or lost?** Here it's science for the seconds that the dome was open, and the rest is lost to weather. It's classed as lost only if the dome was closed for all of it.
-- **What is a proposal's time lost to weather?** Nobody exposes with the dome shut, so counting only spoiled exposures would report a closed night as no loss. Here it's each closed second that falls in the proposal's scheduled blocks or in its science exposures, counted once.
-- **Does "exactly one message" forbid a correction?** Here it means one for each version of a report. A rerun mails only the people whose report has changed.
-- **Who is one investigator?** Here it's one address, whatever its capitals, however its accents are typed, and with its domain in either form. A person who is scheduled under two addresses gets a message at each.
+None.
 
 ## Rules that must always hold
 1. The charges for a calibration frame add up to exactly its duration.
@@ -18,6 +15,10 @@
 9. I never pay for a standard star that was taken wholly with the dome closed.
 
 ## Other rules
+- An exposure that a closure cuts short is science for the seconds that the dome was open, and the rest is lost to weather. It's classed as lost only if the dome was closed for all of it.
+- A proposal's time lost to weather is each closed second that falls in its scheduled blocks or in its science exposures, counted once.
+- "Exactly one message" means one for each version of a report. A rerun mails only the people whose report has changed.
+- An investigator is one address, whatever its capitals, however its accents are typed, and with its domain in either form. A person who is scheduled under two addresses gets a message at each.
 - A calibration serves all of the night's science with the same instrument and setup, before or after it. Both have to be spelled alike, capitals included, and a blank setup is a setup like any other.
 - A standard star that lasts a second or more, with every second inside some closure, serves no science. The observatory pays for it, and it's in no investigator's report. Any other calibration is charged in full, even if it was taken during a closure.
 - A calibration's own proposal column is ignored.
@@ -27,8 +28,8 @@
 - An overrun is charged in full, and leaves a negative allocation. Nothing carries over by itself: the next night's schedule gives the new allocation.
 - A scheduled proposal with no exposures is still reported.
 - A director who holds a proposal gets one message, with both the summary and their own report.
-- Reports give times in UTC. `--night` is refused if the folder's sent/ is for another night.
-- The first mistake in a file stops the run before any mail. These are mistakes: a blank cell (even a closure's reason, but not a setup or a calibration's proposal), a column that's read and named twice, a repeated exposure id, two exposures at once on one instrument, an exposure of over a day, a fraction of a second, an unknown type, a control character, science for a proposal that isn't scheduled on that instrument, and rows of one proposal that disagree on its investigator, address or allocation.
+- Reports give times in UTC. `--night` is refused if the folder's sent/ is for another night. So a folder that was mailed under the wrong date can only be reported afresh, by removing sent/.
+- The first mistake in a file stops the run before any mail. These are mistakes: a blank cell (even a closure's reason, but not a setup or a calibration's proposal), a column that's read and named twice, a repeated exposure id, two exposures at once on one instrument, an exposure of over a day, a fraction of a second (though in a time, one of under a microsecond is dropped), an unknown type, a control character, science for a proposal that isn't scheduled on that instrument, and rows of one proposal that disagree on its investigator, address or allocation.
 - A mistake in a file or in sent/ is reported first, then a time outside `--night`, and then a night of over 24 hours. If several rows are outside `--night`, the message names the earliest that's too early, or else the latest. Files with no rows pass.
 - Columns may come in any order and with any capitals. Other columns, empty rows and the spaces around a cell are ignored, including no-break and zero-width ones.
 - A log can't be a link to a file outside the night's folder, and the message says to copy the file into the folder. A link into a subfolder that can't be searched gets that message too.
