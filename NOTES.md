@@ -1,18 +1,20 @@
 # Notes
 
 ## Open questions about the spec
-None.
+- Does the director's summary count as mailing a proposal's remaining allocation, when a run names the later nights to rerun? It's taken not to: only an investigator's "Remaining allocation" counts. The summary lists every proposal, so otherwise just the last night would ever be named, and an investigator who wasn't on it would keep a wrong figure. The cost is that the director's latest summary may stay out of date until the next night's.
 
 ## Rules that must always hold
 1. The charges for a calibration frame add up to exactly its duration.
 2. My share of a frame is less than a second from my exact share, by the science seconds that it served. Leftover seconds go to the largest remainders, and then to the lowest proposal id.
 3. I never pay for a calibration that served none of my science. If it served nobody's, the observatory pays.
 4. No second inside a closure is charged to me as science.
-5. I get one message, however many proposals I hold and however often the command is run, unless my report changes.
+5. I get one message for a night, however many proposals I hold and however often the command is run, unless my report changes.
 6. My message has all of my proposals, and nobody else's.
 7. If a corrected log changes my report, I'm told what changed.
 8. No mail goes out for a night that has a time outside the two limits in README.md.
 9. I never pay for a standard star that was taken wholly with the dome closed.
+10. In a semester, what I have left after a night is exactly my grants up to that night, less all that I was charged on it and before it.
+11. No later night or later grant changes a night's reports.
 
 ## Other rules
 - An exposure that a closure cuts short is science for the seconds that the dome was open, and the rest is lost to weather. It's classed as lost only if the dome was closed for all of it.
@@ -25,7 +27,7 @@ None.
 - Proposal ids compare as text, so P10 wins a tie with P2.
 - Every closure counts as weather, whatever its reason. It includes its start and not its end, and closures may overlap.
 - Scheduled blocks may overlap, and then each proposal loses the closed time. Science outside its proposal's blocks is still charged.
-- An overrun is charged in full, and leaves a negative allocation. Nothing carries over by itself: the next night's schedule gives the new allocation.
+- An overrun is charged in full, and leaves a negative allocation. Without `--semester` nothing carries over by itself: the next night's schedule gives the new allocation.
 - A scheduled proposal with no exposures is still reported.
 - A director who holds a proposal gets one message, with both the summary and their own report.
 - Reports give times in UTC. `--night` is refused if the folder's sent/ is for another night. So a folder that was mailed under the wrong date can only be reported afresh, by removing sent/.
@@ -41,3 +43,14 @@ None.
 - A refused address holds up nobody else. If the relay itself is at fault, the remaining messages wait for a rerun.
 - A 530 from the relay, at any step, gets the advice to set `SMTP_LOGIN`, and to leave out `--no-tls` if that was given. A relay that refuses this host's name gets the advice to check the domain of `--from`.
 - A second run on the same folder waits for the first.
+
+With `--semester`:
+- Any row of grants.csv is a grant, even one of 0 seconds or a negative one. Rows that repeat each other all count. A mistake in any row is refused, whatever its date.
+- A proposal's new investigator sees its whole semester, from before they held it too.
+- A file that's named by a date isn't a night. A link to a folder is a subfolder, and so is a link that can't be followed, since it may hide a night. grants.csv and the subfolders can't be links out of the semester's folder.
+- Mistakes are reported in this order: grants.csv, the subfolders' names, each night from the oldest, and then this night's sent/. An earlier night's sent/ isn't read.
+- A night with no rows overlaps nothing.
+- A message counts as having mailed a remaining allocation if it's the last in that night's sent/ for its reader, even if it's unconfirmed. So a report that was withdrawn doesn't count.
+- A mistake in a later night's logs prevents the check of that night and of those after it, and gets a warning only if one of them is the latest to have mailed some proposal's figure. A later sent/ that can't be read always gets one, and no night before it is named, since it may hold later figures.
+- A run that's refused names no nights to rerun.
+- A dry run takes its turn too. It exits with 3 if its messages couldn't be printed, and a closed pipe doesn't hide its warnings.
