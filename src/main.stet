@@ -2,20 +2,16 @@
 //
 // Reads a night's logs, mails each investigator and the director, and prints a summary.
 import cli
-import file_details
 import io
 import time
-import ./closures
 import ./dates
 import ./email { Email }
-import ./exposures
-import ./history { Sent }
+import ./history
+import ./inputs { BadInput, read_history, read_night }
 import ./night { Night }
 import ./outbox { Outbox }
 import ./plan
 import ./report
-import ./rows { BadLine }
-import ./schedule
 import ./tables
 
 // Mails each investigator what their proposals got from a night, through the relay whose HOST:PORT
@@ -36,61 +32,6 @@ Options is cli.Cli {
   from as "--from ADDRESS",
   director as "--director ADDRESS",
   resend as "--resend ADDRESS"
-}
-
-// A mistake in what the command was given.
-data BadInput { message: Text }
-
-fn read_log<T: Owned>(folder: Path, name: Str, parse: fn(Str) -> T fails BadLine) -> T {
-  text = io.read_text("{folder}/{name}") catch e {
-    if e.reason is :denied and links_outside(folder, name) {
-      advice = "Remove the link, and copy the file into the folder"
-      fail BadInput { message: "{name} links outside the night's folder. {advice}" }
-    }
-
-    fail BadInput { message: "{e.unquoted()}" }
-  }
-
-  parse(text) catch e {
-    fail BadInput { message: "{name}, line {e.line}: {e.message}" }
-  }
-}
-
-// Reading such a link is denied, just as reading a file with the wrong permissions is.
-fn links_outside(folder: Path, name: Str) -> Bool uses files.read {
-  // In a folder that can't be searched, resolving any name is denied.
-  stat = io.stat_no_follow("{folder}/{name}") catch _ { return false }
-  if stat?.kind != :link { return false }
-
-  _ = file_details.resolve_inside(folder, name, :follow) catch e { return e.reason is :denied }
-  false
-}
-
-fn read_night(folder: Path) -> Night {
-  proposals = read_log(folder, "schedule.csv", text => schedule.parse(text))
-  taken = read_log(folder, "exposures.csv", text => exposures.parse(text, proposals))
-  closed = read_log(folder, "closures.csv", text => closures.parse(text))
-  night.settle(proposals, taken, closed)
-}
-
-fn read_history(folder: Path, date: time.Date) -> Map<Text, Sent> {
-  records = history.load(folder) catch e {
-    fail BadInput {
-      message: match e {
-        io.Error(reason) => "{reason.unquoted()}"
-        history.Damaged(file) => "sent/{file.name} is damaged: {file.reason}"
-      },
-    }
-  }
-
-  // Either the date is mistyped, or the folder was copied from another night's.
-  for _, sent in records {
-    if sent.message.night != date {
-      fail BadInput { message: "sent/ records the night of {sent.message.night}, and not {date}" }
-    }
-  }
-
-  records
 }
 
 fn plan_deliveries(options: Options, settled: Night) -> List<plan.Delivery> {
@@ -220,7 +161,7 @@ fn run(options: Options) -> u8 {
     io.read,
     io.read_text,
     io.list_names,
-    links_outside,
+    inputs.links_outside,
   ]
 
   // Nothing is mailed without a plan for --night, which only a night within the limits can have.

@@ -1,13 +1,14 @@
 // These tests run the real main on a simulated machine, which has the example night in night/.
 import codec
-import file_details
 import sha256
-import system { FakeDisk }
 import tasks
 import server/scenarios {
   CommandResult, read_file, remove_file, run_command, write_file, checkpoint, mail_relay_address,
   set_peer, set_disk_fault, start_command, wait, Checkpoint, PeerResponse,
 }
+import ./closures
+import ./exposures
+import ./schedule
 
 const schedule_csv: [u8] = embed "../example/schedule.csv"
 const exposures_csv: [u8] = embed "../example/exposures.csv"
@@ -916,44 +917,6 @@ test "a missing closure log isn't taken for a clear night" with scenarios {
     remove_file("night/closures.csv")
     expect run_command(command) == refusal("night/closures.csv: no such file or folder")
   })
-}
-
-// The ways in which a log may be there, and not be a plain file that can be read.
-table Obstacle   | target: Str?       | message: Str {
-  outside        | "../elsewhere.csv" | "log.csv links outside the night's folder. Remove the link, and copy the file into the folder"
-  by_second_link | "hop.csv"          | "log.csv links outside the night's folder. Remove the link, and copy the file into the folder"
-  inside         | "open.csv"         | "none"
-  to_nothing     | "gone.csv"         | "night/log.csv: no such file or folder"
-  to_unreadable  | "private.csv"      | "night/log.csv: access is denied"
-  unreadable     | none               | "night/log.csv: access is denied"
-  unsearchable   | none               | "night/log.csv: access is denied"
-}
-
-fn mistake_in_log() -> Text {
-  _ = read_log("night", "log.csv", text => closures.parse(text)) catch e { return e.message }
-  "none"
-}
-
-test "just a log that links outside the folder gets the advice to copy it"
-    with Fs, Disk, FileInfo, FileControl = FakeDisk.new() {
-  io.make_folders("night")
-  for path in ["elsewhere.csv", "night/open.csv", "night/private.csv"] {
-    Fs.files[path] = copy closures_csv
-  }
-
-  file_details.make_symlink("../elsewhere.csv", "night/hop.csv")
-  obstacle = each(Obstacle.all)
-  if obstacle.target is some(target) {
-    file_details.make_symlink(system.any_path(target), "night/log.csv")
-  } else {
-    Fs.files["night/log.csv"] = copy closures_csv
-  }
-
-  // A file's permissions stop it from being read, and not from being looked up.
-  if obstacle is :to_unreadable | :unreadable { Fs.read.answer_next(:failed(:denied)) }
-  if obstacle is :unsearchable { Fs.denied = ["night/log.csv"] }
-
-  expect mistake_in_log() == obstacle.message
 }
 
 // Changes one byte of a file, or cuts it short there.
