@@ -86,6 +86,10 @@ pub fn Row.seconds(self, column: Str) -> Int {
   @text(column).to_int() else fail @mistake("{column} must be a whole number of seconds")
 }
 
+pub fn Row.date(self, column: Str) -> time.Date {
+  time.Date.parse(@text(column)) else fail @mistake("{column} must be a date, such as 2027-01-06")
+}
+
 pub fn Row.instant(self, column: Str) -> Instant {
   moment = time.parse(@text(column))
     else fail @mistake("{column} must be a time with its offset, such as 2027-01-06T22:00:00Z")
