@@ -1,0 +1,105 @@
+// A semester's accounts: what each proposal was granted, and what each night charged it.
+import time { Date }
+import ./grants { Grant }
+import ./night { Night }
+
+// What one night took from a proposal that was scheduled on it. The weather isn't charged.
+pub data Charge { proposal: Text, date: Date, science: Int, calibration: Int, weather: Int }
+
+pub type Ledger { pub readonly grants: List<Grant>, pub readonly charges: List<Charge> }
+
+// A proposal's grants, on the dates for which `counts` is true.
+spec fn granted(grants: [Grant], id: Str, counts: fn(Date) -> Bool) -> Int {
+  grants.sum(grant => if grant.proposal == id and counts(grant.date) { grant.seconds } else { 0 })
+}
+
+// The same, for one part of its charges.
+spec fn used(charges: [Charge], id: Str, counts: fn(Date) -> Bool, part: fn(Charge) -> Int) -> Int {
+  charges.sum(charge => if charge.proposal == id and counts(charge.date) {
+    part(charge)
+  } else {
+    0
+  })
+}
+
+spec fn charged(charges: [Charge], id: Str, counts: fn(Date) -> Bool) -> Int {
+  used(charges, id, counts, charge => charge.science + charge.calibration)
+}
+
+pub spec fn Ledger.left_before(self, id: Str, date: Date) -> Int {
+  granted(@grants, id, day => day <= date) - charged(@charges, id, day => day < date)
+}
+
+pub spec fn Ledger.left_after(self, id: Str, date: Date) -> Int {
+  granted(@grants, id, day => day <= date) - charged(@charges, id, day => day <= date)
+}
+
+pub fn Ledger.new(grants: [Grant]) -> Ledger {
+  claim result.grants == grants and result.charges.is_empty()
+
+  Ledger { grants, charges: [] }
+}
+
+// Returns what each proposal that has a grant by that night had left before it.
+pub fn Ledger.allocations(self, date: Date) -> Map<Text, i128> {
+  claim every id: Text {
+    result.has(id) == any grant in @grants { grant.proposal == id and grant.date <= date }
+  }
+
+  claim every id, seconds in result { seconds == @left_before(id, date) }
+
+  var left = Map<Text, i128>()
+  for at, grant in @grants {
+    invariant every id: Text {
+      (left.get(id) else 0) == granted(@grants[..at], id, day => day <= date)
+    }
+
+    if grant.date <= date { left.get_or_insert(grant.proposal, 0) += grant.seconds }
+  }
+
+  for at, charge in @charges {
+    invariant every id, seconds in left {
+      seconds
+        == granted(@grants, id, day => day <= date) - charged(@charges[..at], id, day => day < date)
+    }
+
+    if charge.date < date and edit left.get(charge.proposal) is some(seconds) {
+      seconds -= charge.science + charge.calibration
+    }
+  }
+
+  left
+}
+
+pub fn Ledger.charge(edit self, date: Date, night: Night) {
+  claim @grants == old @grants
+  claim @charges == old @charges + night.accounts.map(account => charge_of(account, date))
+
+  @charges.append(night.accounts.map(account => charge_of(account, date)))
+}
+
+fn charge_of(account: night.Account, date: Date) -> Charge {
+  Charge {
+    proposal: account.id,
+    date,
+    science: account.science,
+    calibration: account.calibration,
+    weather: account.weather,
+  }
+}
+
+pub fn Ledger.remaining(self, id: Str, date: Date) -> i128 {
+  claim result == @left_after(id, date)
+
+  own = @filter((proposal, day) => proposal == id and day <= date)
+  own.grants.sum(grant => i128(grant.seconds))
+    - own.charges.sum(charge => i128(charge.science) + charge.calibration)
+}
+
+// Keeps the grants and charges whose proposal and date are wanted.
+fn Ledger.filter(self, is_wanted: fn(Str, Date) -> Bool) -> Ledger {
+  Ledger {
+    grants: @grants.filter(grant => is_wanted(grant.proposal, grant.date)),
+    charges: @charges.filter(charge => is_wanted(charge.proposal, charge.date)),
+  }
+}
