@@ -10,20 +10,25 @@ data Header { line: Int, names: List<Text> }
 
 pub type Row { pub readonly line: Int, cells: Map<Text, Text> }
 
-// Returns the cells in `columns`, without the spaces around them. Other columns are ignored.
-pub fn read(text: Str, columns: [Str]) -> List<Row> {
-  read_csv(text, columns) catch csv.ParseError(e) {
+// Returns the cells in `columns`, without the spaces around them. Other columns are ignored,
+// unless they're `unwanted`.
+pub fn read(text: Str, columns: [Str], unwanted: [Str] = []) -> List<Row> {
+  read_csv(text, columns, unwanted) catch csv.ParseError(e) {
     fail BadLine { line: e.line, message: "{e.kind.message()}" }
   }
 }
 
 // A named reader would refuse some empty rows, and other columns that share a name.
-fn read_csv(text: Str, columns: [Str]) -> List<Row> {
+fn read_csv(text: Str, columns: [Str], unwanted: [Str]) -> List<Row> {
   var reader = csv.reader(text, ',')
   var header = Header { line: 1, names: [] }
   if next_row(edit reader) {
     names = reader.row.map(name => trim(name).lower_ascii())
     header = Header { line: reader.line, names }
+  }
+
+  if header.names.first_where(name => unwanted.has(name)) is some(name) {
+    fail BadLine { line: header.line, message: "remove the {name} column" }
   }
 
   positions = columns.map(column => header.position(column))

@@ -8,20 +8,31 @@ pub data Block { line: Int, instrument: Text, span: Span }
 pub data Proposal {
   investigator: Text,
   email: Email,
-  allocation: Int,  // The seconds left before this night, which are negative after an overrun.
+  allocation: i128,  // The seconds left before this night, which are negative after an overrun.
   blocks: List<Block> = [],
 }
 
 // The proposals, by id.
 pub type Schedule = Map<Text, Proposal>
 
-pub fn parse(text: Str) -> Schedule {
+// In a semester, `allocations` has each proposal with a grant by this night, and takes the place of
+// the allocation column.
+pub fn parse(text: Str, allocations: Map<Text, i128>? = none) -> Schedule {
+  claim if succeeds and allocations is some(left) {
+    every id, proposal in result { left.get(id) == proposal.allocation }
+  }
+
+  columns: List<Str> = ["proposal", "investigator", "email", "instrument", "start", "end"]
+  written = if allocations is none {
+    rows.read(text, columns + ["allocation"])
+  } else {
+    rows.read(text, columns, unwanted: ["allocation"])
+  }
+
   var schedule = Map<Text, Proposal>()
-  for row in rows.read(text, [
-    "proposal", "investigator", "email", "instrument", "start", "end", "allocation",
-  ]) {
+  for row in written {
     id = row.text("proposal")
-    stated = read_proposal(row)
+    stated = read_proposal(row, id, allocations)
     edit proposal = schedule.get_or_insert(id, stated)
     if disagreement(proposal, stated) is some(column) {
       fail row.mistake("an earlier row gives {id} a different {column}")
@@ -37,11 +48,15 @@ pub fn parse(text: Str) -> Schedule {
   schedule
 }
 
-fn read_proposal(row: Row) -> Proposal {
+fn read_proposal(row: Row, id: Str, allocations: Map<Text, i128>?) -> Proposal {
   Proposal {
     investigator: row.text("investigator"),
     email: Email.parse(row.text("email")) else fail row.mistake("email must be one address"),
-    allocation: row.seconds("allocation"),
+    allocation: if allocations is some(left) {
+      left.get(id) else fail row.mistake("{id} has no grant by this night")
+    } else {
+      row.seconds("allocation")
+    },
   }
 }
 

@@ -3,8 +3,8 @@ import ./spans { format_instant }
 const header = "proposal,investigator,email,instrument,start,end,allocation"
 const block = "2027-01-06T22:00:00Z,2027-01-06T23:00:00Z"
 
-fn mistake_in(text: Str) -> Text {
-  _ = parse(text) catch e { return "{e.line}: {e.message}" }
+fn mistake_in(text: Str, allocations: Map<Text, i128>? = none) -> Text {
+  _ = parse(text, allocations) catch e { return "{e.line}: {e.message}" }
   "none"
 }
 
@@ -65,4 +65,20 @@ test "a schedule is read as it was written" (written: List<(Id, Instrument, Span
       span,
     })
   }
+}
+
+const semester_header = "proposal,investigator,email,instrument,start,end"
+const granted: Map<Text, i128> = Map.of_pairs([("P1", i128(-5)), ("P9", 60)])
+
+test "in a semester, an allocation comes from the accounts" {
+  text = "{semester_header}\nP1,Ann,ann@x.org,CAM,{block}\n"
+  expect parse(text, granted).map((id, proposal) => (id, proposal.allocation)) == [("P1", -5)]
+  expect mistake_in("{text}p1,Bo,bo@x.org,CAM,{block}\n", granted)
+    == "3: p1 has no grant by this night"
+}
+
+test "just a semester's schedule has no allocation column, even if it has no rows" {
+  expect mistake_in("\n{semester_header},{each("allocation", " Allocation ")}\n", granted)
+    == "2: remove the allocation column"
+  expect mistake_in(semester_header) == "1: there's no column called allocation"
 }
