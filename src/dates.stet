@@ -38,7 +38,8 @@ data Entry { file: Str, line: Int, span: Span }
 
 fn Entry.place(self) -> Text { "{@file}, line {@line}" }
 
-pub fn check(night: Night, date: time.Date) {
+// A refusal says that the date is `source`.
+pub fn check(night: Night, date: time.Date, source: Str = "--night") {
   claim succeeds == is_within_limits(night, date)
 
   all = entries(night)
@@ -46,8 +47,8 @@ pub fn check(night: Night, date: time.Date) {
   last = all.max_by(entry => entry.span.end) else return
 
   midnight = date.start_of_day().seconds()
-  if first.span.start < midnight { fail outside(first, first.span.start, date) }
-  if last.span.end > midnight + 2 * day_seconds { fail outside(last, last.span.end, date) }
+  if first.span.start < midnight { fail outside(first, first.span.start, date, source) }
+  if last.span.end > midnight + 2 * day_seconds { fail outside(last, last.span.end, date, source) }
 
   // Either end may be the mistake.
   if last.span.end - first.span.start > day_seconds {
@@ -73,7 +74,7 @@ fn exposure_entry(exposure: Exposure) -> Entry {
   Entry { file: "exposures.csv", line: exposure.line, span: exposure.span }
 }
 
-fn outside(entry: Entry, instant: Instant, date: time.Date) -> Misdated {
-  limits = "the 48 hours from 00:00 UTC on --night {date}"
+fn outside(entry: Entry, instant: Instant, date: time.Date, source: Str) -> Misdated {
+  limits = "the 48 hours from 00:00 UTC on {source} {date}"
   Misdated { message: "{entry.place()}: {format_instant(instant)} is outside {limits}" }
 }

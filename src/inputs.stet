@@ -1,9 +1,10 @@
-// Reads the files in a night's folder, and words any mistake in them for the user.
+// Reads the files in a night's or a semester's folder, and words any mistake in them for the user.
 import file_details
 import io
 import time
 import ./closures
 import ./exposures
+import ./grants { Grant }
 import ./history { Sent }
 import ./night { Night }
 import ./rows { BadLine }
@@ -12,11 +13,16 @@ import ./schedule
 // A mistake in what the command was given.
 pub data BadInput { message: Text }
 
-fn read_log<T: Owned>(folder: Path, name: Str, parse: fn(Str) -> T fails BadLine) -> T {
+fn read_log<T: Owned>(
+  folder: Path,
+  name: Str,
+  parse: fn(Str) -> T fails BadLine,
+  owner: Str = "night",
+) -> T {
   text = io.read_text("{folder}/{name}") catch e {
     if e.reason is :denied and links_outside(folder, name) {
       advice = "Remove the link, and copy the file into the folder"
-      fail BadInput { message: "{name} links outside the night's folder. {advice}" }
+      fail BadInput { message: "{name} links outside the {owner}'s folder. {advice}" }
     }
 
     fail BadInput { message: "{e.unquoted()}" }
@@ -37,8 +43,13 @@ pub fn links_outside(folder: Path, name: Str) -> Bool uses files.read {
   false
 }
 
-pub fn read_night(folder: Path) -> Night {
-  proposals = read_log(folder, "schedule.csv", text => schedule.parse(text))
+pub fn read_grants(folder: Path) -> List<Grant> {
+  read_log(folder, "grants.csv", text => grants.parse(text), owner: "semester")
+}
+
+// Only a night in a semester is given its `allocations`.
+pub fn read_night(folder: Path, allocations: Map<Text, i128>? = none) -> Night {
+  proposals = read_log(folder, "schedule.csv", text => schedule.parse(text, allocations))
   taken = read_log(folder, "exposures.csv", text => exposures.parse(text, proposals))
   closed = read_log(folder, "closures.csv", text => closures.parse(text))
   night.settle(proposals, taken, closed)

@@ -1,4 +1,4 @@
-// night-report FOLDER --night DATE --from ADDRESS --director ADDRESS
+// night-report FOLDER [--semester] --night DATE --from ADDRESS --director ADDRESS
 //
 // Reads a night's logs, mails each investigator and the director, and prints a summary.
 import cli
@@ -12,12 +12,14 @@ import ./night { Night }
 import ./outbox { Outbox }
 import ./plan
 import ./report
+import ./semester { Semester }
 import ./tables
 
 // Mails each investigator what their proposals got from a night, through the relay whose HOST:PORT
 // is in SMTP. If the relay needs a login, set SMTP_LOGIN to user:password@HOST.
 data Options {
   folder: cli.File,     // holds schedule.csv, exposures.csv and closures.csv
+  semester: Bool,       // keep accounts: FOLDER holds grants.csv, and a subfolder for each night
   night: time.Date,     // the date on which the night began
   from: Email,          // who the messages come from
   director: Email,      // who gets the summary of the whole night
@@ -34,8 +36,12 @@ Options is cli.Cli {
   resend as "--resend ADDRESS"
 }
 
-fn plan_deliveries(options: Options, settled: Night) -> List<plan.Delivery> {
-  records = read_history(options.folder.path(), options.night)
+// `folder` is the night's own.
+fn plan_deliveries(options: Options, folder: Path, settled: Night) -> List<plan.Delivery> {
+  records = read_history(folder, options.night) catch e {
+    fail if options.semester { semester.in_subfolder(options.night, e.message) } else { e }
+  }
+
   dates.check(settled, options.night) catch e { fail BadInput { message: e.message } }
   for email in options.resend {
     if not records.has(email.key()) {
@@ -46,25 +52,49 @@ fn plan_deliveries(options: Options, settled: Night) -> List<plan.Delivery> {
   plan.deliveries(options.night, settled, options.director, records, options.resend)
 }
 
+fn lock(folder: Path) -> io.Lock {
+  io.lock("{folder}/") catch e { fail BadInput { message: "{e.unquoted()}" } }
+}
+
+fn previewed(delivery: plan.Delivery) -> Text {
+  key = delivery.letter.to.key()
+  match delivery.step {
+    :send(message) => "To: {key}\n{message.text()}"
+    :up_to_date => "{key}: already sent, and nothing has changed"
+    :in_doubt => "{key}: may have been sent, and nothing has changed"
+  }
+}
+
 fn preview(options: Options) {
-  for delivery in plan_deliveries(options, read_night(options.folder.path())) {
-    key = delivery.letter.to.key()
-    match delivery.step {
-      :send(message) => Console.print("To: {key}\n{message.text()}")
-      :up_to_date => Console.print("{key}: already sent, and nothing has changed")
-      :in_doubt => Console.print("{key}: may have been sent, and nothing has changed")
-    }
+  folder = options.folder.path()
+  for delivery in plan_deliveries(options, folder, read_night(folder)) {
+    Console.print(previewed(delivery))
   }
 }
 
 // Returns the exit code.
-fn send_reports(options: Options) -> u8 {
-  folder = options.folder.path()
+fn report_in_semester(options: Options) -> u8 {
+  _turn = lock(options.folder.path())
+  (semester, settled) = Semester.read(options.folder.path(), options.night)
 
-  // The logs are read under the lock too, so that a run with old ones can't undo a correction.
-  _lock = io.lock("{folder}/") catch e { fail BadInput { message: "{e.unquoted()}" } }
-  settled = read_night(folder)
-  deliveries = plan_deliveries(options, settled)
+  // This keeps out a run that was given just the subfolder.
+  folder = semester.folder_of(options.night)
+  _lock = lock(folder)
+  deliveries = plan_deliveries(options, folder, settled)
+  if options.dry_run {
+    if print(deliveries.map(delivery => "{previewed(delivery)}\n").join("")) { 0 } else { 3 }
+  } else {
+    send_reports(options, folder, deliveries, tables.summary(settled))
+  }
+}
+
+// Returns the exit code.
+fn send_reports(
+  options: Options,
+  folder: Path,
+  deliveries: [plan.Delivery],
+  summary: report.Report,
+) -> u8 {
   var outgoing = Outbox(folder, options.from, not options.no_tls) catch e {
     fail BadInput { message: e.advice }
   }
@@ -72,7 +102,7 @@ fn send_reports(options: Options) -> u8 {
   outcomes = deliveries.map(delivery => outgoing.deliver(delivery))
 
   // Nothing is printed sooner, so that a slow reader can't hold up the mail.
-  var output = "{report.text(tables.summary(settled))}\n"
+  var output = "{report.text(summary)}\n"
   for at, delivery in deliveries { output.add(progress(delivery, outcomes[at])) }
   is_printed = print(output)
 
@@ -161,6 +191,7 @@ fn run(options: Options) -> u8 {
     io.read,
     io.read_text,
     io.list_names,
+    io.stat,
     inputs.links_outside,
   ]
 
@@ -170,12 +201,17 @@ fn run(options: Options) -> u8 {
   // A print to a closed pipe ends the program, which would hide a warning about unsent mail.
   claim never uses Console except [preview, io.write_stdout]
 
+  if options.semester { return report_in_semester(options) }
   if options.dry_run {
     preview(options)
     return 0
   }
 
-  send_reports(options)
+  // The logs are read under the lock too, so that a run with old ones can't undo a correction.
+  folder = options.folder.path()
+  _lock = lock(folder)
+  settled = read_night(folder)
+  send_reports(options, folder, plan_deliveries(options, folder, settled), tables.summary(settled))
 }
 
 fn main() -> u8 {

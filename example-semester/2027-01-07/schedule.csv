@@ -1,0 +1,3 @@
+proposal,investigator,email,instrument,start,end
+P2,Bo Lindqvist,bo@example.org,CAM,2027-01-07T22:00:00Z,2027-01-07T23:00:00Z
+P3,Ann Okafor,ann@example.org,SPEC,2027-01-07T23:00:00Z,2027-01-08T02:00:00Z

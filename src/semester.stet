@@ -1,0 +1,62 @@
+// Charges the nights in a semester's folder, one after another.
+import io
+import time { Date }
+import ./dates
+import ./inputs { BadInput }
+import ./ledger { Ledger }
+import ./night { Night }
+
+pub type Semester {
+  folder: Path,
+  nights: List<Date>,  // oldest first
+  pub readonly ledger: Ledger,
+}
+
+// Charges each night up to and including that of `date`, and returns that one too.
+pub fn Semester.read(folder: Path, date: Date) -> (Semester, Night) {
+  ledger = Ledger(inputs.read_grants(folder))
+  var semester = Semester { folder, nights: list_nights(folder), ledger }
+  if not semester.nights.has(date) {
+    fail BadInput { message: "--night: there's no subfolder called {date}" }
+  }
+
+  for earlier in semester.nights.filter(night => night < date) { _ = semester.charge(earlier) }
+  settled = semester.charge(date)
+  (semester, settled)
+}
+
+pub fn Semester.folder_of(self, date: Date) -> Path { "{@folder}/{date.text()}" }
+
+// Says which night a mistake is in.
+pub fn in_subfolder(date: Date, message: Str) -> BadInput {
+  BadInput { message: "subfolder {date}: {message}" }
+}
+
+fn Semester.charge(edit self, date: Date) -> Night {
+  settled = inputs.read_night(@folder_of(date), @ledger.allocations(date)) catch e {
+    fail in_subfolder(date, e.message)
+  }
+
+  dates.check(settled, date, "its date,") catch e { fail in_subfolder(date, e.message) }
+  @ledger.charge(date, settled)
+  settled
+}
+
+fn list_nights(folder: Path) -> List<Date> {
+  names = io.list_names(folder) catch e { fail BadInput { message: "{e.unquoted()}" } }
+  names
+    .filter(name => not name.starts_with(".") and may_be_folder("{folder}/{name}"))
+    .map(name => Date.parse(name) else fail misnamed(name))
+    .sorted()
+}
+
+// A link that can't be followed may hide a night.
+fn may_be_folder(path: Path) -> Bool {
+  stat = io.stat(path) catch _ { return true }
+  stat is none or stat?.kind == :folder
+}
+
+fn misnamed(name: Str) -> BadInput {
+  advice = "If it isn't a night, move it out or begin its name with a dot"
+  BadInput { message: "subfolder {name} isn't named by a date, such as 2027-01-06. {advice}" }
+}

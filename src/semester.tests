@@ -1,0 +1,144 @@
+// These tests run the real main on a simulated machine, which has the example semester in 2027A/.
+import tasks
+import server/scenarios {
+  CommandResult, read_file, remove_file, run_command, write_file, checkpoint, mail_relay_address,
+  set_peer, start_command, wait, Checkpoint,
+}
+import ./main
+
+const example: [(Str, [u8])] = embed "../example-semester/"
+
+fn with_semester(scene: fn()) {
+  settings: [Str] = ["SMTP={mail_relay_address("smtp")}"]
+  scenarios.run(main.main, autostart: false, settings: settings, () => {
+    for (name, contents) in example {
+      if name.ends_with(".csv") { write_file("2027A/{name}", contents) }
+    }
+
+    scene()
+  })
+}
+
+// The arguments that report this night of January.
+fn command(day: Int) -> Text {
+  "2027A --semester --night {january(day)} --from night@example.org --director dir@example.org"
+}
+
+fn january(day: Int) -> Text { "2027-01-{day.zero_pad(2)}" }
+
+fn correct(name: Str, wrong: Str, right: Str) {
+  text = read_file("2027A/{name}") else panic("the semester has that file")
+  expect text.contains(wrong)
+  write_file("2027A/{name}", text.replace(wrong, right))
+}
+
+// The text of each mail that the relay has taken for this person.
+fn mail_to(since: Checkpoint, name: Str) -> List<Text> {
+  since.outgoing_calls("MAIL {name}@example.org").map(call => call.body.replace("\r\n", "\n"))
+}
+
+// The night is refused in a dry run and in a real one, and nobody is mailed.
+fn expect_refused(day: Int, message: Str) {
+  since = checkpoint()
+  refusal = CommandResult { exit_code: 2, stderr: "night-report: {message}\n" }
+  expect run_command("{command(day)} --dry-run") == refusal
+  expect run_command(command(day)) == refusal
+  expect since.outgoing_calls("MAIL").is_empty()
+}
+
+test "a night's allocations are what the earlier nights left, mailed or not" with scenarios {
+  with_semester(() => {
+    since = checkpoint()
+    expect run_command(command(9)).exit_code == 0
+    expect ["dir", "ann", "bo", "cy"].map(name => mail_to(since, name).size) == [1, 1, 0, 1]
+    expect mail_to(since, "ann")[0].contains("Allocation before this night    30533  8:28:53\n")
+    expect mail_to(since, "cy")[0].contains("Allocation before this night      467  0:07:47\n")
+  })
+}
+
+test "each night keeps its own record of what was sent" with scenarios {
+  with_semester(() => {
+    since = checkpoint()
+    for day in [6, 7, 9, 6, 7, 9] { expect run_command(command(day)).exit_code == 0 }
+    expect ["dir", "ann", "bo", "cy"].map(name => mail_to(since, name).size) == [3, 3, 2, 1]
+
+    write_file("2027A/2027-01-07/sent/x.json", "\{")
+    expect run_command(command(7)).stderr
+      .starts_with("night-report: subfolder 2027-01-07: sent/x.json is damaged: ")
+    expect run_command(command(9)).exit_code == 0
+  })
+}
+
+test "a night needs a subfolder, and a file won't do" with scenarios {
+  with_semester(() => {
+    expect_refused(8, "--night: there's no subfolder called 2027-01-08")
+    write_file("2027A/2027-01-08", "")
+    expect_refused(8, "--night: there's no subfolder called 2027-01-08")
+    expect run_command(command(9)).exit_code == 0
+  })
+}
+
+test "grants.csv has to be there, with no mistake even in a later grant" with scenarios {
+  with_semester(() => {
+    correct("grants.csv", "9999", "lots")
+    expect_refused(6, "grants.csv, line 9: seconds must be a whole number of seconds")
+    remove_file("2027A/grants.csv")
+    expect_refused(6, "2027A/grants.csv: no such file or folder")
+  })
+}
+
+test "a subfolder that isn't named by a date is refused" with scenarios {
+  with_semester(() => {
+    name = each("2027-1-7", "2027-02-30", "2027-01-07 copy", "sent")
+    write_file("2027A/{name}/closures.csv", "")
+    expect_refused(
+      each(6, 9),
+      "subfolder {name} isn't named by a date, such as 2027-01-06."
+        + " If it isn't a night, move it out or begin its name with a dot",
+    )
+  })
+}
+
+table Slip   | file: Str                  | right: Str         | wrong: Str             | message: Str {
+  wrong_year | "2027-01-06/closures.csv"  | "2027-01-06T23:30" | "2026-01-06T23:30"     | "2027-01-06: closures.csv, line 2: 2026-01-06T23:30:00Z is outside the 48 hours from 00:00 UTC on its date, 2027-01-06"
+  too_long   | "2027-01-07/exposures.csv" | "07T12:00"         | "08T23:00"             | "2027-01-07: the night is longer than 24 hours, from 2027-01-07T22:00:00Z (schedule.csv, line 2) to 2027-01-08T23:01:00Z (exposures.csv, line 2)"
+  in_a_log   | "2027-01-07/exposures.csv" | "red,P3"           | "red,P1"               | "2027-01-07: exposures.csv, line 4: P1 isn't in the schedule"
+  late_grant | "grants.csv"               | "P3,2027-01-07"    | "P3,2027-01-08"        | "2027-01-07: schedule.csv, line 3: P3 has no grant by this night"
+  allocation | "2027-01-07/schedule.csv"  | "start,end"        | "start,end,allocation" | "2027-01-07: schedule.csv, line 1: remove the allocation column"
+}
+
+test "a mistake in this night or an earlier one is refused, with its subfolder" with scenarios {
+  with_semester(() => {
+    slip = each(Slip.all)
+    correct(slip.file, slip.right, slip.wrong)
+    if slip is :allocation { correct(slip.file, "Z\n", "Z,67\n") }
+    expect_refused(each(7, 9), "subfolder {slip.message}")
+  })
+}
+
+test "runs on one semester take turns, even for different nights" with scenarios {
+  with_semester(() => {
+    since = checkpoint()
+    set_peer("smtp", :slow(2s))
+    first = start_command(command(6))
+    wait(1s)
+    second = start_command(command(7))
+    dry = start_command("{command(7)} --dry-run")
+    wait(1s)
+    correct("grants.csv", "P3,2027-01-07,7200", "P3,2027-01-07,7777")
+    expect first.wait_for_exit(1m) == 0 and second.wait_for_exit(1m) == 0
+    expect dry.wait_for_exit(1m) == 0 and not dry.stdout().contains("7200")
+    expect since.outgoing_calls("MAIL").map(call => call.header("subject"))
+      == [6, 6, 6, 7, 7, 7].map(day => "Observing report for the night of {january(day)}")
+    expect mail_to(since, "ann")[1].contains("Allocation before this night     7777")
+  })
+}
+
+test "several runs at once mail each person once for each night" with scenarios {
+  with_semester(() => {
+    since = checkpoint()
+    results = simulate(only: [], () => tasks.map([9, 7, 9], day => run_command(command(day))))
+    expect results.all(result => result.exit_code == 0)
+    expect ["dir", "ann", "bo", "cy"].map(name => mail_to(since, name).size) == [2, 2, 1, 1]
+  })
+}
