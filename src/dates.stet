@@ -58,6 +58,37 @@ pub fn check(night: Night, date: time.Date, source: Str = "--night") {
   }
 }
 
+// The last time in a night, and the row that has it.
+pub data Ending { date: time.Date, instant: Instant, place: Text }
+
+// `earlier` is where the nights before this one end. Returns where they end with this one.
+pub fn check_follows(night: Night, date: time.Date, earlier: Ending?) -> Ending? {
+  // Nights may touch, and can't overlap.
+  claim succeeds
+    == (earlier is not some(end) or every_span(night, span => end.instant <= span.start))
+  claim if succeeds {
+    every_span(night, span => result is some(end) and span.end <= end.instant)
+      and (earlier is not some(was) or (result is some(end) and was.instant <= end.instant))
+  }
+
+  // It's a time that one of the nights really has.
+  claim if succeeds {
+    result == earlier
+      or (result is some(end) and not every_span(night, span => span.end != end.instant))
+  }
+
+  all = entries(night)
+  first = all.min_by(entry => entry.span.start) else return earlier
+  last = all.max_by(entry => entry.span.end) else return earlier
+  if earlier is some(end) and first.span.start < end.instant {
+    own = "{first.place()}: {format_instant(first.span.start)}"
+    other = "{format_instant(end.instant)} ({end.date}/{end.place})"
+    fail Misdated { message: "{own} is before {other}, so the two nights overlap" }
+  }
+
+  Ending { date, instant: last.span.end, place: last.place() }
+}
+
 fn entries(night: Night) -> List<Entry> {
   blocks = night.accounts.flat_map(account => account.proposal.blocks)
   blocks.map(block => Entry { file: "schedule.csv", line: block.line, span: block.span })

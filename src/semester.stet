@@ -10,6 +10,7 @@ pub type Semester {
   folder: Path,
   nights: List<Date>,  // oldest first
   pub readonly ledger: Ledger,
+  ending: dates.Ending? = none,  // of the nights that have been charged
 }
 
 // Charges each night up to and including that of `date`, and returns that one too.
@@ -38,6 +39,10 @@ fn Semester.charge(edit self, date: Date) -> Night {
   }
 
   dates.check(settled, date, "its date,") catch e { fail in_subfolder(date, e.message) }
+  @ending = dates.check_follows(settled, date, @ending) catch e {
+    fail in_subfolder(date, e.message)
+  }
+
   @ledger.charge(date, settled)
   settled
 }

@@ -32,6 +32,13 @@ fn correct(name: Str, wrong: Str, right: Str) {
   write_file("2027A/{name}", text.replace(wrong, right))
 }
 
+fn write_empty_night(day: Int) {
+  folder = "2027A/{january(day)}"
+  write_file("{folder}/schedule.csv", "proposal,investigator,email,instrument,start,end\n")
+  write_file("{folder}/exposures.csv", "id,start,duration,type,instrument,setup,proposal\n")
+  write_file("{folder}/closures.csv", "start,end,reason\n")
+}
+
 // The text of each mail that the relay has taken for this person.
 fn mail_to(since: Checkpoint, name: Str) -> List<Text> {
   since.outgoing_calls("MAIL {name}@example.org").map(call => call.body.replace("\r\n", "\n"))
@@ -113,6 +120,39 @@ test "a mistake in this night or an earlier one is refused, with its subfolder" 
     correct(slip.file, slip.right, slip.wrong)
     if slip is :allocation { correct(slip.file, "Z\n", "Z,67\n") }
     expect_refused(each(7, 9), "subfolder {slip.message}")
+  })
+}
+
+// In the example, the night of 6 January ends at 12:00:00 and the next begins then.
+test "nights may touch, and can't overlap by a second" with scenarios {
+  with_semester(() => {
+    expect run_command("{command(9)} --dry-run").exit_code == 0
+    time = each("2027-01-07T11:59:00Z", "2027-01-07T11:59:59Z")
+    correct("2027-01-07/exposures.csv", "red,P3\n", "red,P3\ne4,{time},0,bias,SPEC,red,\n")
+    expect_refused(
+      each(7, 9),
+      "subfolder 2027-01-07: exposures.csv, line 5: {time} is before 2027-01-07T12:00:00Z"
+        + " (2027-01-06/exposures.csv, line 5), so the two nights overlap",
+    )
+    expect run_command(command(6)).exit_code == 0
+  })
+}
+
+test "a night that's wholly before an earlier one is refused" with scenarios {
+  with_semester(() => {
+    write_empty_night(5)
+    write_empty_night(4)
+    write_file(
+      "2027A/2027-01-04/closures.csv",
+      "start,end,reason\n2027-01-05T10:00:00Z,2027-01-05T11:00:00Z,ice",
+    )
+    expect run_command("{command(6)} --dry-run").exit_code == 0
+    correct("2027-01-05/closures.csv", "\n", "\n2027-01-05T01:00:00Z,2027-01-05T02:00:00Z,ice")
+    expect_refused(
+      6,
+      "subfolder 2027-01-05: closures.csv, line 2: 2027-01-05T01:00:00Z is before"
+        + " 2027-01-05T11:00:00Z (2027-01-04/closures.csv, line 2), so the two nights overlap",
+    )
   })
 }
 
