@@ -8,6 +8,9 @@ pub data Charge { proposal: Text, date: Date, science: Int, calibration: Int, we
 
 pub type Ledger { pub readonly grants: List<Grant>, pub readonly charges: List<Charge> }
 
+// A proposal's seconds over some dates, and what was left after the last of them.
+pub data Figures { granted: i128, science: i128, calibration: i128, weather: i128, remaining: i128 }
+
 // A proposal's grants, on the dates for which `counts` is true.
 spec fn granted(grants: [Grant], id: Str, counts: fn(Date) -> Bool) -> Int {
   grants.sum(grant => if grant.proposal == id and counts(grant.date) { grant.seconds } else { 0 })
@@ -32,6 +35,19 @@ pub spec fn Ledger.left_before(self, id: Str, date: Date) -> Int {
 
 pub spec fn Ledger.left_after(self, id: Str, date: Date) -> Int {
   granted(@grants, id, day => day <= date) - charged(@charges, id, day => day <= date)
+}
+
+spec fn Ledger.adds_up_to(self, figures: Figures, id: Str, counts: fn(Date) -> Bool) -> Bool {
+  figures.granted == granted(@grants, id, counts)
+    and figures.science == used(@charges, id, counts, charge => charge.science)
+    and figures.calibration == used(@charges, id, counts, charge => charge.calibration)
+    and figures.weather == used(@charges, id, counts, charge => charge.weather)
+}
+
+// Whether the proposal had a grant on that date, or was scheduled.
+pub spec fn Ledger.has_entry(self, id: Str, date: Date) -> Bool {
+  (any grant in @grants { grant.proposal == id and grant.date == date })
+    or any charge in @charges { charge.proposal == id and charge.date == date }
 }
 
 pub fn Ledger.new(grants: [Grant]) -> Ledger {
@@ -91,9 +107,68 @@ fn charge_of(account: night.Account, date: Date) -> Charge {
 pub fn Ledger.remaining(self, id: Str, date: Date) -> i128 {
   claim result == @left_after(id, date)
 
-  own = @filter((proposal, day) => proposal == id and day <= date)
-  own.grants.sum(grant => i128(grant.seconds))
-    - own.charges.sum(charge => i128(charge.science) + charge.calibration)
+  @filter((proposal, day) => proposal == id and day <= date).sum().remaining
+}
+
+// Returns the accounts as they stood after that night, which is all that its reports may use.
+pub fn Ledger.up_to(self, date: Date) -> Ledger {
+  claim result.grants == @grants.filter(grant => grant.date <= date)
+  claim result.charges == @charges.filter(charge => charge.date <= date)
+
+  @filter((_, day) => day <= date)
+}
+
+// Returns the figures of each date on which the proposal had a grant or was scheduled.
+pub fn Ledger.statement(self, id: Str) -> List<(Date, Figures)> {
+  claim every i in 1..result.size { result[i - 1].0 < result[i].0 }
+  claim every date: Date {
+    @has_entry(id, date) == any line in result { line.0 == date }
+  }
+
+  claim every line in result {
+    @adds_up_to(line.1, id, day => day == line.0) and line.1.remaining == @left_after(id, line.0)
+  }
+
+  own = @filter((proposal, _) => proposal == id)
+  var dates = own.grants.map(grant => grant.date) + own.charges.map(charge => charge.date)
+  dates.sort()
+  dates.dedup()
+  dates.map(date => {
+    figures = own.filter((_, day) => day == date).sum()
+    (date, Figures { ..figures, remaining: own.remaining(id, date) })
+  })
+}
+
+// Returns the totals of each proposal that has a grant.
+pub fn Ledger.totals(self) -> List<(Text, Figures)> {
+  claim every i in 1..result.size { result[i - 1].0 < result[i].0 }
+  claim every id: Text {
+    (any grant in @grants { grant.proposal == id }) == any line in result { line.0 == id }
+  }
+
+  claim every line in result {
+    @adds_up_to(line.1, line.0, _ => true)
+      and line.1.remaining == line.1.granted - line.1.science - line.1.calibration
+  }
+
+  var ids = @grants.map(grant => grant.proposal)
+  ids.sort()
+  ids.dedup()
+  ids.map(id => (id, @filter((proposal, _) => proposal == id).sum()))
+}
+
+fn Ledger.sum(self) -> Figures {
+  given = @grants.sum(grant => i128(grant.seconds))
+  science = @charges.sum(charge => i128(charge.science))
+  calibration = @charges.sum(charge => i128(charge.calibration))
+  weather = @charges.sum(charge => i128(charge.weather))
+  Figures {
+    granted: given,
+    science,
+    calibration,
+    weather,
+    remaining: given - science - calibration,
+  }
 }
 
 // Keeps the grants and charges whose proposal and date are wanted.

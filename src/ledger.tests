@@ -37,3 +37,32 @@ test "the largest grants add up exactly" {
   expect ledger.allocations(january(7))["P1"] == 2 * i128(seconds) - 650
   expect ledger.remaining("P1", january(6)) == 2 * i128(seconds) - 650
 }
+
+fn figures(granted: Int, science: Int, calibration: Int, remaining: Int) -> Figures {
+  Figures { granted, science, calibration, weather: 0, remaining }
+}
+
+test "a statement has each date's own figures, and the totals have every proposal with a grant" {
+  var ledger = Ledger([
+    grant("P2", 1, 0),
+    grant("P1", 8, 70),
+    grant("P10", 7, 5),
+    grant("P1", 6, 1000),
+    grant("P1", 8, -70),
+    grant("P1", 9, 1),
+    grant("P3", 9, 1),
+  ])
+  for day in [6, 7, 9] { ledger.charge(january(day), night_for_p1()) }
+
+  so_far = ledger.up_to(january(8))
+  expect so_far.statement("P1") == [
+    (january(6), figures(1000, 600, 50, 350)),
+    (january(7), figures(0, 600, 50, -300)),
+    (january(8), figures(0, 0, 0, -300)),
+  ]
+  expect so_far.totals() == [
+    ("P1", figures(1000, 1200, 100, -300)),
+    ("P10", figures(5, 0, 0, 5)),
+    ("P2", figures(0, 0, 0, 0)),
+  ]
+}
