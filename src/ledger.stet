@@ -12,12 +12,17 @@ pub type Ledger { pub readonly grants: List<Grant>, pub readonly charges: List<C
 pub data Figures { granted: i128, science: i128, calibration: i128, weather: i128, remaining: i128 }
 
 // A proposal's grants, on the dates for which `counts` is true.
-spec fn granted(grants: [Grant], id: Str, counts: fn(Date) -> Bool) -> Int {
+pub spec fn granted(grants: [Grant], id: Str, counts: fn(Date) -> Bool) -> Int {
   grants.sum(grant => if grant.proposal == id and counts(grant.date) { grant.seconds } else { 0 })
 }
 
 // The same, for one part of its charges.
-spec fn used(charges: [Charge], id: Str, counts: fn(Date) -> Bool, part: fn(Charge) -> Int) -> Int {
+pub spec fn used(
+  charges: [Charge],
+  id: Str,
+  counts: fn(Date) -> Bool,
+  part: fn(Charge) -> Int,
+) -> Int {
   charges.sum(charge => if charge.proposal == id and counts(charge.date) {
     part(charge)
   } else {
@@ -33,9 +38,11 @@ pub spec fn Ledger.left_before(self, id: Str, date: Date) -> Int {
   granted(@grants, id, day => day <= date) - charged(@charges, id, day => day < date)
 }
 
-pub spec fn Ledger.left_after(self, id: Str, date: Date) -> Int {
-  granted(@grants, id, day => day <= date) - charged(@charges, id, day => day <= date)
+pub spec fn Ledger.left(self, id: Str, counts: fn(Date) -> Bool) -> Int {
+  granted(@grants, id, counts) - charged(@charges, id, counts)
 }
+
+pub spec fn Ledger.left_after(self, id: Str, date: Date) -> Int { @left(id, day => day <= date) }
 
 spec fn Ledger.adds_up_to(self, figures: Figures, id: Str, counts: fn(Date) -> Bool) -> Bool {
   figures.granted == granted(@grants, id, counts)

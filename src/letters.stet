@@ -1,5 +1,6 @@
 // Decides who hears about what. Each person has one letter, whatever their roles.
 import ./email { Email }
+import ./ledger { Ledger }
 import ./night { Account, Night }
 import ./report { Report }
 import ./tables
@@ -38,33 +39,33 @@ pub fn address(accounts: [Account], director: Email) -> Map<Text, Letter> {
   letters
 }
 
-pub fn Letter.report(self, night: Night) -> Report {
+pub fn Letter.report(self, night: Night, ledger: Ledger? = none) -> Report {
   // It reports on each of the letter's proposals, however little that one got.
   claim every account in night.accounts {
-    if @proposals.has(account.id) { tables.reports_on(result, night, account) }
+    if @proposals.has(account.id) { tables.reports_on(result, night, ledger, account) }
   }
 
-  claim if @is_for_director { tables.summarizes(result, night) }
+  claim if @is_for_director { tables.summarizes(result, night, ledger) }
 
   // It has nothing else.
   claim every title, _ in result { @may_have(title) }
 
-  var contents: Report = if @is_for_director { tables.summary(night) } else { Map() }
+  var contents: Report = if @is_for_director { tables.summary(night, ledger) } else { Map() }
   for at, account in night.accounts {
     invariant every i in 0..at {
       if @proposals.has(night.accounts[i].id) {
-        tables.reports_on(contents, night, night.accounts[i])
+        tables.reports_on(contents, night, ledger, night.accounts[i])
       }
     }
 
-    invariant if @is_for_director { tables.summarizes(contents, night) }
+    invariant if @is_for_director { tables.summarizes(contents, night, ledger) }
     invariant every title, _ in contents { @may_have(title) }
 
     if not @proposals.has(account.id) { continue }
-    add_tables(edit contents, tables.for_proposal(night, account))
+    add_tables(edit contents, tables.for_proposal(night, account, ledger))
     prove every i in 0..at {
       if @proposals.has(night.accounts[i].id) {
-        tables.reports_on(contents, night, night.accounts[i])
+        tables.reports_on(contents, night, ledger, night.accounts[i])
       }
     } by {
       tables.titles_differ(night.accounts[i].id, account.id)

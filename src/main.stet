@@ -8,6 +8,7 @@ import ./dates
 import ./email { Email }
 import ./history
 import ./inputs { BadInput, read_history, read_night }
+import ./ledger { Ledger }
 import ./night { Night }
 import ./outbox { Outbox }
 import ./plan
@@ -37,7 +38,12 @@ Options is cli.Cli {
 }
 
 // `folder` is the night's own.
-fn plan_deliveries(options: Options, folder: Path, settled: Night) -> List<plan.Delivery> {
+fn plan_deliveries(
+  options: Options,
+  folder: Path,
+  settled: Night,
+  ledger: Ledger? = none,
+) -> List<plan.Delivery> {
   records = read_history(folder, options.night) catch e {
     fail if options.semester { semester.in_subfolder(options.night, e.message) } else { e }
   }
@@ -49,7 +55,7 @@ fn plan_deliveries(options: Options, folder: Path, settled: Night) -> List<plan.
     }
   }
 
-  plan.deliveries(options.night, settled, options.director, records, options.resend)
+  plan.deliveries(options.night, settled, ledger, options.director, records, options.resend)
 }
 
 fn lock(folder: Path) -> io.Lock {
@@ -80,11 +86,12 @@ fn report_in_semester(options: Options) -> u8 {
   // This keeps out a run that was given just the subfolder.
   folder = semester.folder_of(options.night)
   _lock = lock(folder)
-  deliveries = plan_deliveries(options, folder, settled)
+  so_far = semester.ledger.up_to(options.night)
+  deliveries = plan_deliveries(options, folder, settled, so_far)
   if options.dry_run {
     if print(deliveries.map(delivery => "{previewed(delivery)}\n").join("")) { 0 } else { 3 }
   } else {
-    send_reports(options, folder, deliveries, tables.summary(settled))
+    send_reports(options, folder, deliveries, tables.summary(settled, so_far))
   }
 }
 

@@ -4,6 +4,7 @@ import ./changes
 import ./dates
 import ./email { Email }
 import ./history { Sent }
+import ./ledger { Ledger }
 import ./letters { Letter }
 import ./message { Message, OlderChanges }
 import ./night { Night }
@@ -18,6 +19,7 @@ pub data Delivery { letter: Letter, earlier: Sent?, step: Step }
 pub fn deliveries(
   date: time.Date,
   night: Night,
+  ledger: Ledger?,
   director: Email,
   sent: Map<Text, Sent>,
   resend: [Email],
@@ -50,7 +52,7 @@ pub fn deliveries(
   // A message has all that its reader should hear about, and nothing that's another person's.
   claim every delivery in result {
     if delivery.step is :send(message) {
-      is_report_for(message.report, delivery.letter.to, night, director)
+      is_report_for(message.report, delivery.letter.to, night, ledger, director)
     }
   }
 
@@ -58,7 +60,7 @@ pub fn deliveries(
   claim every delivery in result {
     (delivery.step is :send(_))
       == not (sent.get(delivery.letter.to.key()) is some(last)
-        and last.message.report == delivery.letter.report(night)
+        and last.message.report == delivery.letter.report(night, ledger)
         and (last.is_confirmed or not resend.any(email => email.key() == delivery.letter.to.key())))
   }
 
@@ -76,10 +78,10 @@ pub fn deliveries(
   recipients(night, director, sent).map(letter => {
     earlier: Sent? = copy sent.get(letter.to.key())
     may_resend = resend.any(email => email.key() == letter.to.key())
-    contents = letter.report(night)
+    contents = letter.report(night, ledger)
     step = next_step(earlier, date, contents, may_resend)
     proof if step is :send(message) {
-      equal_report_is_for_them(contents, message.report, letter.to, night, director)
+      equal_report_is_for_them(contents, message.report, letter.to, night, ledger, director)
     }
 
     Delivery { letter, earlier, step }
@@ -118,8 +120,14 @@ spec fn lists_changes(lines: [Text], before: Report, after: Report) -> Bool {
     and every line in lines { changes.is_a_change(line, before, after) }
 }
 
-spec fn is_report_for(contents: Report, reader: Email, night: Night, director: Email) -> Bool {
-  is_complete(contents, reader, night, director)
+spec fn is_report_for(
+  contents: Report,
+  reader: Email,
+  night: Night,
+  ledger: Ledger?,
+  director: Email,
+) -> Bool {
+  is_complete(contents, reader, night, ledger, director)
     and every title, _ in contents { may_read(title, reader, night, director) }
 }
 
@@ -128,19 +136,26 @@ proof fn equal_report_is_for_them(
   b: Report,
   reader: Email,
   night: Night,
+  ledger: Ledger?,
   director: Email,
 ) {
-  require b == a, is_report_for(a, reader, night, director)
-  claim is_report_for(b, reader, night, director)
+  require b == a, is_report_for(a, reader, night, ledger, director)
+  claim is_report_for(b, reader, night, ledger, director)
 
-  tables.equal_reports_say_the_same(a, b, night)
+  tables.equal_reports_say_the_same(a, b, night, ledger)
 }
 
-spec fn is_complete(contents: Report, reader: Email, night: Night, director: Email) -> Bool {
-  (reader.key() != director.key() or tables.summarizes(contents, night))
+spec fn is_complete(
+  contents: Report,
+  reader: Email,
+  night: Night,
+  ledger: Ledger?,
+  director: Email,
+) -> Bool {
+  (reader.key() != director.key() or tables.summarizes(contents, night, ledger))
     and every account in night.accounts {
       if account.proposal.email.key() == reader.key() {
-        tables.reports_on(contents, night, account)
+        tables.reports_on(contents, night, ledger, account)
       }
     }
 }

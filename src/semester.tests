@@ -7,6 +7,9 @@ import server/scenarios {
 import ./main
 
 const example: [(Str, [u8])] = embed "../example-semester/"
+const ninth_text: [u8] = embed "../test/expected/semester_9.txt"
+const sixth_text: [u8] = embed "../test/expected/semester_6.txt"
+const corrected_seventh_text: [u8] = embed "../test/expected/semester_7_corrected.txt"
 
 fn with_semester(scene: fn()) {
   settings: [Str] = ["SMTP={mail_relay_address("smtp")}"]
@@ -60,6 +63,67 @@ test "a night's allocations are what the earlier nights left, mailed or not" wit
     expect ["dir", "ann", "bo", "cy"].map(name => mail_to(since, name).size) == [1, 1, 0, 1]
     expect mail_to(since, "ann")[0].contains("Allocation before this night    30533  8:28:53\n")
     expect mail_to(since, "cy")[0].contains("Allocation before this night      467  0:07:47\n")
+  })
+}
+
+fn expect_preview(day: Int, text: [u8]) {
+  expect run_command("{command(day)} --dry-run") == CommandResult { stdout: text.utf8_lossy() }
+}
+
+test "the reports have the semester's tables, and other files change nothing" with scenarios {
+  with_semester(() => {
+    write_file("2027A/notes.txt", "P2 moves to Cy on 9 January.\n")
+    write_file("2027A/.backup/notes.txt", "\n")
+    expect_preview(9, ninth_text)
+
+    since = checkpoint()
+    result = run_command(command(9))
+    expect result.stdout.contains("\nThe semester so far, in seconds\n")
+    expect ["dir", "ann", "cy"]
+        .map(name => "To: {name}@example.org\n{mail_to(since, name)[0]}\n")
+        .join("")
+      == ninth_text.utf8_lossy()
+  })
+}
+
+test "no later night or grant changes a night's reports" with scenarios {
+  with_semester(() => {
+    correct("2027-01-09/exposures.csv", "flat", "flta")
+    expect_preview(6, sixth_text)
+    correct(
+      "grants.csv",
+      "P4,",
+      "P1,2027-01-07,{Int.max_value()}\nP1,9999-12-31,{Int.max_value()}\nP4,",
+    )
+    remove_file("2027A/2027-01-07/schedule.csv")
+    expect_preview(6, sixth_text)
+  })
+}
+
+test "an earlier night is charged from its logs as they now stand" with scenarios {
+  with_semester(() => {
+    expect run_command(command(6)).exit_code == 0
+    correct("2027-01-06/closures.csv", "23:30", "22:50")
+    expect_preview(7, corrected_seventh_text)
+  })
+}
+
+test "a correction says what changed in the semester's tables" with scenarios {
+  with_semester(() => {
+    expect run_command(command(9)).exit_code == 0
+    correct("2027-01-07/exposures.csv", "600,science", "500,science")
+    since = checkpoint()
+    expect run_command(command(9)).exit_code == 0
+    expect ["dir", "ann", "bo", "cy"].map(name => mail_to(since, name).size) == [1, 0, 0, 1]
+    expect mail_to(since, "cy")[0].contains("""
+        - Semester for P2, in seconds: 2027-01-07: Science was 600, now 500; Remaining was -533, now -433
+        - Semester for P2, in seconds: 2027-01-09: Remaining was 150, now 250
+
+      Time for P2
+      """)
+    expect mail_to(since, "dir")[0].contains(
+      "- The semester so far, in seconds: P2: Science was 1800, now 1700; Remaining was 150, now 250\n"
+    )
   })
 }
 

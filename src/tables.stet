@@ -1,6 +1,8 @@
 // What the director and the investigators are told about a night.
+import time { Date }
 import ./charges { Frame, Observation }
 import ./exposures { Exposure }
+import ./ledger { Figures, Ledger, granted, used }
 import ./night { Account, Night }
 import ./report { Report, Table }
 import ./spans { format_instant }
@@ -69,11 +71,42 @@ spec fn lists_all_calibrations(table: Table, night: Night) -> Bool {
   }
 }
 
-pub spec fn summarizes(contents: Report, night: Night) -> Bool {
+// The row with this name has the proposal's seconds on the dates for which `counts` is true.
+spec fn shows_seconds(
+  table: Table,
+  row: Str,
+  ledger: Ledger,
+  id: Str,
+  counts: fn(Date) -> Bool,
+) -> Bool {
+  has_figure(table, row, 0, granted(ledger.grants, id, counts))
+    and has_figure(table, row, 1, used(ledger.charges, id, counts, charge => charge.science))
+    and has_figure(table, row, 2, used(ledger.charges, id, counts, charge => charge.calibration))
+    and has_figure(table, row, 3, used(ledger.charges, id, counts, charge => charge.weather))
+}
+
+// There's a row for each proposal that has a grant, and no other.
+spec fn lists_semester_totals(table: Table, ledger: Ledger) -> Bool {
+  (every grant in ledger.grants {
+    shows_seconds(table, grant.proposal, ledger, grant.proposal, _ => true)
+      and has_figure(table, grant.proposal, 4, ledger.left(grant.proposal, _ => true))
+  })
+    and every row, _ in table.rows {
+      any grant in ledger.grants { grant.proposal == row }
+    }
+}
+
+pub spec fn summarizes(contents: Report, night: Night, ledger: Ledger?) -> Bool {
   contents.get("The whole night") is some(whole)
     and shows_night_totals(whole, night)
     and contents.get("Proposals, in seconds") is some(charged)
     and lists_proposals(charged, night)
+    and (if ledger is some(kept) {
+      contents.get("The semester so far, in seconds") is some(so_far)
+        and lists_semester_totals(so_far, kept)
+    } else {
+      not contents.has("The semester so far, in seconds")
+    })
     and contents.has("Dome closures")
     and contents.get("All exposures, in seconds") is some(exposed)
     and lists_all_exposures(exposed, night)
@@ -82,21 +115,26 @@ pub spec fn summarizes(contents: Report, night: Night) -> Bool {
 }
 
 pub spec fn is_summary_title(title: Str) -> Bool {
-  title is "The whole night" | "Proposals, in seconds" | "Dome closures"
-    | "All exposures, in seconds" | "All calibrations, in seconds"
+  title is "The whole night" | "Proposals, in seconds" | "The semester so far, in seconds"
+    | "Dome closures" | "All exposures, in seconds" | "All calibrations, in seconds"
 }
 
-pub fn summary(night: Night) -> Report {
-  claim summarizes(result, night)
+// Only a night in a semester has a `ledger`, which ends with that night.
+pub fn summary(night: Night, ledger: Ledger? = none) -> Report {
+  claim summarizes(result, night, ledger)
   claim every title, _ in result { is_summary_title(title) }
 
-  Map.of_pairs([
-    ("The whole night", night_totals(night)),
-    ("Proposals, in seconds", proposals(night)),
-    ("Dome closures", closures(night)),
-    ("All exposures, in seconds", all_exposures(night)),
-    ("All calibrations, in seconds", all_calibrations(night)),
-  ])
+  var contents: Report = Map()
+  contents["The whole night"] = night_totals(night)
+  contents["Proposals, in seconds"] = proposals(night)
+  if ledger is some(kept) {
+    contents["The semester so far, in seconds"] = semester_totals(kept)
+  }
+
+  contents["Dome closures"] = closures(night)
+  contents["All exposures, in seconds"] = all_exposures(night)
+  contents["All calibrations, in seconds"] = all_calibrations(night)
+  contents
 }
 
 fn night_totals(night: Night) -> Table {
@@ -130,6 +168,12 @@ fn proposals(night: Night) -> Table {
       )
     ),
   )
+}
+
+fn semester_totals(ledger: Ledger) -> Table {
+  claim lists_semester_totals(result, ledger)
+
+  semester_table("Proposal", ledger.totals())
 }
 
 // Closures with the same times share a row, since a row's name has to be its own.
@@ -206,9 +250,28 @@ spec fn lists_calibrations(table: Table, night: Night, id: Str) -> Bool {
     }
 }
 
-pub spec fn reports_on(contents: Report, night: Night, account: Account) -> Bool {
-  contents.get("Time for {account.id}") is some(time)
-    and shows_totals(time, account)
+// There's a row for each date on which the proposal had a grant or was scheduled, and no other.
+spec fn lists_dates(table: Table, ledger: Ledger, id: Str) -> Bool {
+  (every date: Date {
+    if ledger.has_entry(id, date) {
+      shows_seconds(table, "{date}", ledger, id, day => day == date)
+        and has_figure(table, "{date}", 4, ledger.left_after(id, date))
+    }
+  })
+    and every row, _ in table.rows {
+      any date: Date { row == "{date}" and ledger.has_entry(id, date) }
+    }
+}
+
+pub spec fn reports_on(contents: Report, night: Night, ledger: Ledger?, account: Account) -> Bool {
+  contents.get("Time for {account.id}") is some(spent)
+    and shows_totals(spent, account)
+    and (if ledger is some(kept) {
+      contents.get("Semester for {account.id}, in seconds") is some(dated)
+        and lists_dates(dated, kept, account.id)
+    } else {
+      not contents.has("Semester for {account.id}, in seconds")
+    })
     and contents.get("Exposures for {account.id}, in seconds") is some(exposed)
     and lists_exposures(exposed, night, account.id)
     and contents.get("Calibrations for {account.id}, in seconds") is some(calibrated)
@@ -217,16 +280,17 @@ pub spec fn reports_on(contents: Report, night: Night, account: Account) -> Bool
 
 pub spec fn is_title_for(title: Str, id: Str) -> Bool {
   title == "Time for {id}"
+    or title == "Semester for {id}, in seconds"
     or title == "Exposures for {id}, in seconds"
     or title == "Calibrations for {id}, in seconds"
 }
 
 // Equal reports may have their tables and rows in different orders.
-pub proof fn equal_reports_say_the_same(a: Report, b: Report, night: Night) {
+pub proof fn equal_reports_say_the_same(a: Report, b: Report, night: Night, ledger: Ledger?) {
   require b == a
-  claim if summarizes(a, night) { summarizes(b, night) }
+  claim if summarizes(a, night, ledger) { summarizes(b, night, ledger) }
   claim every account in night.accounts {
-    if reports_on(a, night, account) { reports_on(b, night, account) }
+    if reports_on(a, night, ledger, account) { reports_on(b, night, ledger, account) }
   }
 
   prove every title, table in a {
@@ -238,6 +302,7 @@ pub proof fn equal_reports_say_the_same(a: Report, b: Report, night: Night) {
 pub proof fn titles_differ(id: Str, other: Str) {
   claim if id != other {
     not is_title_for("Time for {id}", other)
+      and not is_title_for("Semester for {id}, in seconds", other)
       and not is_title_for("Exposures for {id}, in seconds", other)
       and not is_title_for("Calibrations for {id}, in seconds", other)
   }
@@ -248,15 +313,20 @@ pub proof fn titles_differ_from_summary(id: Str) {
 }
 
 // It says nothing of other proposals, so a correction to one only shows here if it moves a share.
-pub fn for_proposal(night: Night, account: Account) -> Report {
-  claim reports_on(result, night, account)
+pub fn for_proposal(night: Night, account: Account, ledger: Ledger? = none) -> Report {
+  claim reports_on(result, night, ledger, account)
   claim every title, _ in result { is_title_for(title, account.id) }
 
-  Map.of_pairs([
-    ("Time for {account.id}", account_totals(account)),
-    ("Exposures for {account.id}, in seconds", own_exposures(night, account.id)),
-    ("Calibrations for {account.id}, in seconds", own_calibrations(night, account.id)),
-  ])
+  id = account.id
+  var contents: Report = Map()
+  contents["Time for {id}"] = account_totals(account)
+  if ledger is some(kept) {
+    contents["Semester for {id}, in seconds"] = own_semester(kept, id)
+  }
+
+  contents["Exposures for {id}, in seconds"] = own_exposures(night, id)
+  contents["Calibrations for {id}, in seconds"] = own_calibrations(night, id)
+  contents
 }
 
 fn account_totals(account: Account) -> Table {
@@ -270,6 +340,12 @@ fn account_totals(account: Account) -> Table {
     ("Lost to weather, not charged", account.weather),
     ("Remaining allocation", account.remaining()),
   ])
+}
+
+fn own_semester(ledger: Ledger, id: Str) -> Table {
+  claim lists_dates(result, ledger, id)
+
+  semester_table("Date", ledger.statement(id).map(((date, figures)) => ("{date}", figures)))
 }
 
 fn own_exposures(night: Night, id: Str) -> Table {
@@ -300,6 +376,23 @@ fn totals(amounts: [(Text, i128)]) -> Table {
     ["Time", "Seconds", "H:MM:SS"],
     amounts.map(((name, seconds)) => (name, ["{seconds}", report.hours_minutes_seconds(seconds)])),
   )
+}
+
+fn semester_table(heading: Str, lines: [(Text, Figures)]) -> Table {
+  Table(
+    [heading, "Granted", "Science", "Calibration", "Weather", "Remaining"],
+    lines.map(((name, figures)) => (name, figure_cells(figures))),
+  )
+}
+
+fn figure_cells(figures: Figures) -> List<Text> {
+  [
+    "{figures.granted}",
+    "{figures.science}",
+    "{figures.calibration}",
+    "{figures.weather}",
+    "{figures.remaining}",
+  ]
 }
 
 fn observation_cells(seen: Observation) -> List<Text> {
