@@ -88,11 +88,14 @@ fn report_in_semester(options: Options) -> u8 {
   _lock = lock(folder)
   so_far = semester.ledger.up_to(options.night)
   deliveries = plan_deliveries(options, folder, settled, so_far)
-  if options.dry_run {
+  exit_code: u8 = if options.dry_run {
     if print(deliveries.map(delivery => "{previewed(delivery)}\n").join("")) { 0 } else { 3 }
   } else {
     send_reports(options, folder, deliveries, tables.summary(settled, so_far))
   }
+
+  for warning in semester.check_later_nights(options.night) { warn(warning) }
+  exit_code
 }
 
 // Returns the exit code.

@@ -5,6 +5,8 @@ import ./dates
 import ./inputs { BadInput }
 import ./ledger { Ledger }
 import ./night { Night }
+import ./reruns { Mailed }
+import ./tables
 
 pub type Semester {
   folder: Path,
@@ -45,6 +47,50 @@ fn Semester.charge(edit self, date: Date) -> Night {
 
   @ledger.charge(date, settled)
   settled
+}
+
+// Goes on from the night of `date`, which was the last to be charged. Returns a warning for each
+// later night to rerun, and for a mistake that keeps any from being checked.
+pub fn Semester.check_later_nights(take self, date: Date) -> List<Text> {
+  later = @nights.filter(night => night > date)
+  var mailed = List<Mailed>(), warnings = List<Text>()
+  for night in reverse later {
+    // A record that can't be read may have replaced any figure from the nights before it.
+    figures = @mailed_on(night) catch e {
+      warnings.push(unchecked(e))
+      break
+    }
+
+    mailed.append(figures)
+  }
+
+  standing = reruns.latest(mailed)
+  last = standing.map(figure => figure.night).max() else return warnings
+  for night in later.filter(night => night <= last) {
+    _ = @charge(night) catch e { return warnings + [unchecked(e)] }
+    ids = reruns.now_wrong(standing, night, @ledger)
+    if not ids.is_empty() {
+      warnings.push(
+        "rerun --night {night}: it mailed a remaining allocation that's now wrong, for {ids.join(", ")}"
+      )
+    }
+  }
+
+  warnings
+}
+
+fn Semester.mailed_on(self, night: Date) -> List<Mailed> {
+  records = inputs.read_history(@folder_of(night), night) catch e {
+    fail in_subfolder(night, e.message)
+  }
+
+  records.values()
+    .flat_map(sent => tables.remaining_allocations(sent.message.report))
+    .map(((proposal, remaining)) => Mailed { night, proposal, remaining })
+}
+
+fn unchecked(mistake: BadInput) -> Text {
+  "not every later night could be checked: {mistake.message}"
 }
 
 fn list_nights(folder: Path) -> List<Date> {

@@ -246,3 +246,132 @@ test "several runs at once mail each person once for each night" with scenarios 
     expect ["dir", "ann", "bo", "cy"].map(name => mail_to(since, name).size) == [2, 2, 1, 1]
   })
 }
+
+fn rerun(day: Int, ids: Str) -> Text {
+  "night-report: rerun --night {january(day)}: it mailed a remaining allocation that's now wrong, for {ids}\n"
+}
+
+fn mail_nights(days: [Int]) {
+  for day in days { expect_warnings(day, "") }
+}
+
+// A dry run and a real one both succeed, and give just these warnings.
+fn expect_warnings(day: Int, warnings: Str) {
+  for arguments in ["{command(day)} --dry-run", command(day)] {
+    result = run_command(arguments)
+    expect (result.exit_code, result.stderr) == (0, warnings)
+  }
+}
+
+test "just the latest night to have mailed a wrong figure is named, until it's rerun"
+    with scenarios {
+  with_semester(() => {
+    mail_nights([6, 7, 9])
+    correct("2027-01-06/closures.csv", "23:30", "22:50")
+    since = checkpoint()
+    for day in [6, 7] { expect_warnings(day, rerun(9, "P1, P2")) }
+    expect mail_to(since, "cy").is_empty()
+
+    mail_nights([9, 6])
+  })
+}
+
+test "a night is named for its investigator, though a later summary has the figure" with scenarios {
+  with_semester(() => {
+    mail_nights([6, 7, 9])
+    correct("grants.csv", "7200", "7000")
+    expect_warnings(6, rerun(7, "P3"))
+    correct("grants.csv", "36000", "35000")
+    expect_warnings(6, rerun(7, "P3") + rerun(9, "P1"))
+  })
+}
+
+test "a night isn't named if its figures are right again, or if it mailed nothing" with scenarios {
+  with_semester(() => {
+    mail_nights([6, 7])
+    correct("grants.csv", "P2,2027-01-06,1000", "P2,2027-01-06,900")
+    expect_warnings(6, rerun(7, "P2"))
+    correct("grants.csv", "P4,", "P2,2027-01-07,100\nP4,")
+    expect_warnings(6, "")
+  })
+}
+
+test "an unconfirmed message counts as mailed, and a refused one doesn't" with scenarios {
+  with_semester(() => {
+    mail_nights([6, 7])
+    is_refused = each(true, false)
+    if is_refused { set_peer("smtp", :status(550)) } else { set_peer("smtp", :drop) }
+    expect run_command(command(9)).exit_code == 1
+
+    correct("grants.csv", "P2,2027-01-06,1000", "P2,2027-01-06,900")
+    result = run_command(command(6))
+    expect result.exit_code == 1
+    expect result.stderr.ends_with(rerun(if is_refused { 7 } else { 9 }, "P2"))
+    expect result.stderr.count("rerun --night") == 1
+  })
+}
+
+test "once a night has withdrawn a figure, the one before it is the latest again" with scenarios {
+  with_semester(() => {
+    mail_nights([6, 7, 9])
+    correct("grants.csv", "P2,2027-01-06,1000", "P2,2027-01-06,900")
+    write_empty_night(9)
+    expect_warnings(6, rerun(9, "P1, P2"))
+    mail_nights([9])
+    expect_warnings(6, rerun(7, "P2"))
+  })
+}
+
+const cannot_check = "night-report: not every later night could be checked: subfolder"
+
+test "a mistake in a later night gets a warning only if it prevents the check" with scenarios {
+  with_semester(() => {
+    mail_nights([6, 7])
+    correct("grants.csv", "7200", "7000")
+    correct("2027-01-09/closures.csv", "humidity", "")
+    expect_warnings(6, rerun(7, "P3"))
+
+    correct("2027-01-09/closures.csv", "Z,\n", "Z,ice\n")
+    mail_nights([9])
+    correct("2027-01-09/closures.csv", "ice", "")
+    expect_warnings(
+      6,
+      rerun(7, "P3") + "{cannot_check} 2027-01-09: closures.csv, line 2: reason is blank\n",
+    )
+  })
+}
+
+test "a mistake in a night between prevents the check, though it wasn't mailed" with scenarios {
+  with_semester(() => {
+    mail_nights([9])
+    correct("grants.csv", "P3,2027-01-07", "P3,2027-01-08")
+    expect_warnings(
+      6,
+      "{cannot_check} 2027-01-07: schedule.csv, line 3: P3 has no grant by this night\n",
+    )
+  })
+}
+
+test "a later record that can't be read gets a warning, and the nights after it are checked"
+    with scenarios {
+  with_semester(() => {
+    mail_nights([6, 7, 9])
+    correct("grants.csv", "36000", "35000")
+    write_file("2027A/2027-01-07/sent/x.json", "\{")
+    result = run_command(command(6))
+    expect result.exit_code == 0
+    expect result.stderr.starts_with("{cannot_check} 2027-01-07: sent/x.json is damaged: ")
+    expect result.stderr.ends_with(rerun(9, "P1"))
+  })
+}
+
+test "the nights to rerun are named even after `| head` has gone" with scenarios {
+  with_semester(() => {
+    mail_nights([9])
+    correct("grants.csv", "36000", "35000")
+    process = start_command(command(6) + each("", " --dry-run"))
+    process.close_output()
+    expect process.wait_for_exit(1m) == 0
+    expect process.stderr() == rerun(9, "P1")
+  })
+}

@@ -329,6 +329,14 @@ pub fn for_proposal(night: Night, account: Account, ledger: Ledger? = none) -> R
   contents
 }
 
+// Reads back each proposal's remaining allocation from an investigator's report.
+pub fn remaining_allocations(contents: Report) -> List<(Text, Text)> {
+  contents.filter_map((title, table) => {
+    id = try title.strip_prefix("Time for ")
+    (copy id, try table.rows.get("Remaining allocation")?.first())
+  })
+}
+
 fn account_totals(account: Account) -> Table {
   claim shows_totals(result, account)
 
