@@ -375,3 +375,174 @@ test "the nights to rerun are named even after `| head` has gone" with scenarios
     expect process.stderr() == rerun(9, "P1")
   })
 }
+
+// A small semester of four nights. Each proposal has its own investigator and hour, and a flat
+// with its own setup.
+type Day = Int where 6 <= it <= 9
+type Amount = Int where 0 <= it <= 3
+
+table Holder | id: Str | hour: Int {
+  ann        | "P1"    | 20
+  bo         | "P10"   | 21
+  cy         | "P2"    | 22
+}
+
+// Its block ends with `weather` closed seconds.
+data Use { science: Amount, flat: Amount, weather: Amount }
+
+type Action = grant(Holder, Day, i8) | log(Holder, Day, Use?) | run(Day, is_dry: Bool)
+
+type Actions = List<Action> where it.size <= 10
+
+data Model {
+  grants: List<(Holder, Int, Int)>,
+  uses: Map<(Holder, Int), Use>,
+  mailed: Map<(Holder, Int), Int> = Map(),
+}
+
+fn Model.write(self) {
+  lines = @grants.map(((holder, day, seconds)) => "{holder.id},{january(day)},{seconds}\n")
+  write_file("2027A/grants.csv", "proposal,date,seconds\n{lines.join("")}")
+  for day in 6..=9 { write_empty_night(day) }
+  for (holder, day), use in @uses {
+    (id, at) = (holder.id, "{january(day)}T{holder.hour}")
+    add_row(
+      day,
+      "schedule",
+      "{id},Dr {holder},{holder}@example.org,CAM,{at}:00:00Z,{at}:30:0{use.weather}Z",
+    )
+    add_row(day, "exposures", "s{id},{at}:00:00Z,{use.science},science,CAM,{id},{id}")
+    add_row(day, "exposures", "f{id},{at}:10:00Z,{use.flat},flat,CAM,{id},")
+    add_row(day, "closures", "{at}:30:00Z,{at}:40:00Z,wind")
+  }
+}
+
+fn add_row(day: Int, log: Str, row: Str) {
+  path = "2027A/{january(day)}/{log}.csv"
+  write_file(path, "{read_file(path) else panic("the night has that log")}{row}\n")
+}
+
+// Goes through January a day at a time. Returns the rows of the holder's table, as numbers.
+fn Model.statement(self, holder: Holder, last_day: Int) -> List<(Int, List<Int>)> {
+  var rows = List<(Int, List<Int>)>(), left = 0
+  for day in 1..=last_day {
+    given = @grants.filter(grant => grant.0 == holder and grant.1 == day).map(grant => grant.2)
+    if given.is_empty() and not @uses.has((holder, day)) { continue }
+    use = @uses.get((holder, day)) else Use { science: 0, flat: 0, weather: 0 }
+    calibration = if use.science > 0 { use.flat } else { 0 }
+    left += given.sum() - use.science - calibration
+    rows.push((day, [given.sum(), use.science, calibration, use.weather, left]))
+  }
+
+  rows
+}
+
+fn Model.left(self, holder: Holder, day: Int) -> Int {
+  (_, figures) = @statement(holder, day).last() else panic("everyone has a grant on the 1st")
+  figures[4]
+}
+
+fn Model.warnings(self, day: Int) -> Text {
+  var text = ""
+  for later in day + 1..=9 {
+    wrong = Holder.all.filter(holder => {
+      @mailed.get((holder, later)) is some(figure)
+        and figure != @left(holder, later)
+        and not @mailed.any((key, _) => key.0 == holder and key.1 > later)
+    })
+
+    if not wrong.is_empty() {
+      text.add(rerun(later, wrong.map(holder => holder.id).join(", ")))
+    }
+  }
+
+  text
+}
+
+fn row_text(name: Str, figures: [Int]) -> Text {
+  "{name} {figures.map(figure => "{figure}").join(" ")}"
+}
+
+// The rows of the table with this title, with one space between cells.
+fn rows_of(text: Str, title: Str) -> List<Text> {
+  (_, some(rest)) = text.cut_text("\n{title}\n") else return []
+  rest.cut_text("\n\n").0.lines()[2..].map(line => line.words().list().join(" "))
+}
+
+fn Model.expect_mail(self, since: Checkpoint, day: Int) {
+  for holder in Holder.all {
+    texts = mail_to(since, holder.name)
+    is_scheduled = @uses.has((holder, day))
+    expect texts.size <= 1
+    if is_scheduled and @mailed.get((holder, day)) != @left(holder, day) { expect texts.size == 1 }
+    for text in texts {
+      rows = if is_scheduled { @statement(holder, day) } else { [] }
+      expect rows_of(text, "Semester for {holder.id}, in seconds")
+        == rows.map(((date, figures)) => row_text(january(date), figures))
+      expect text.count("\nSemester for ") <= 1 and not text.contains("The semester so far")
+      if is_scheduled {
+        expect rows_of(text, "Time for {holder.id}")[5]
+          .starts_with("Remaining allocation {@left(holder, day)} ")
+      }
+    }
+  }
+
+  for text in mail_to(since, "dir") {
+    expect rows_of(text, "The semester so far, in seconds") == Holder.all.map(holder => {
+      rows = @statement(holder, day)
+      totals = List.filled_by(4, column => rows.sum(row => row.1[column]))
+      row_text(holder.id, totals + [@left(holder, day)])
+    })
+  }
+}
+
+test "any series of grants, corrections and runs matches a model that goes a day at a time" (
+  nights: [(Holder, Day, Use); 6],
+  actions: Actions,
+) with scenarios {
+  set_time_limit(120s)
+  with_semester(() => {
+    var model = Model {
+      grants: Holder.all.map(holder => (holder, 1, 5)),
+      uses: Map.of(nights, ((holder, day, use)) => ((holder, Int(day)), use)),
+    }
+
+    opening: List<Action> = [:run(7, false), :run(9, false), :run(8, false)]
+    for action in opening + actions + [:run(6, false)] {
+      match action {
+        :grant(holder, day, seconds) => model.grants.push((holder, day, seconds))
+        :log(holder, day, some(use)) => model.uses[(holder, day)] = use
+        :log(holder, day, none) => _ = model.uses.swap_remove((holder, day))
+        :run(day, is_dry) => {
+          model.write()
+          since = checkpoint()
+          result = run_command(if is_dry { "{command(day)} --dry-run" } else { command(day) })
+          expect (result.exit_code, result.stderr) == (0, model.warnings(day))
+          if is_dry { continue }
+
+          model.expect_mail(since, day)
+          for holder in Holder.all {
+            _ = model.mailed.swap_remove((holder, day))
+            if model.uses.has((holder, day)) {
+              model.mailed[(holder, day)] = model.left(holder, day)
+            }
+          }
+        }
+      }
+    }
+  })
+}
+
+test "whatever fails, nobody gets wrong accounts, or the same ones twice" with scenarios {
+  with_semester(() => {
+    since = checkpoint()
+    _ = simulate(() => run_command(command(9)))
+    again = run_command(command(9))
+    for name in ["dir", "ann", "cy"] {
+      texts = mail_to(since, name)
+      expect texts.all(text => ninth_text.contains("To: {name}@example.org\n{text}\n"))
+      expect texts.size == 1
+        or (texts.is_empty() and again.stderr.contains("{name}@example.org: may have been sent"))
+    }
+  })
+}
