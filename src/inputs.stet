@@ -49,6 +49,10 @@ pub fn read_grants(folder: Path) -> List<Grant> {
 
 // Only a night in a semester is given its `allocations`.
 pub fn read_night(folder: Path, allocations: Map<Text, i128>? = none) -> Night {
+  claim if succeeds and allocations is some(left) {
+    every account in result.accounts { left.get(account.id) == account.proposal.allocation }
+  }
+
   proposals = read_log(folder, "schedule.csv", text => schedule.parse(text, allocations))
   taken = read_log(folder, "exposures.csv", text => exposures.parse(text, proposals))
   closed = read_log(folder, "closures.csv", text => closures.parse(text))

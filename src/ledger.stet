@@ -44,17 +44,41 @@ pub spec fn Ledger.left(self, id: Str, counts: fn(Date) -> Bool) -> Int {
 
 pub spec fn Ledger.left_after(self, id: Str, date: Date) -> Int { @left(id, day => day <= date) }
 
-spec fn Ledger.adds_up_to(self, figures: Figures, id: Str, counts: fn(Date) -> Bool) -> Bool {
+pub spec fn Ledger.adds_up_to(self, figures: Figures, id: Str, counts: fn(Date) -> Bool) -> Bool {
   figures.granted == granted(@grants, id, counts)
     and figures.science == used(@charges, id, counts, charge => charge.science)
     and figures.calibration == used(@charges, id, counts, charge => charge.calibration)
     and figures.weather == used(@charges, id, counts, charge => charge.weather)
 }
 
+// The figures are that date's own, with what was left after it.
+pub spec fn Ledger.is_line(self, figures: Figures, id: Str, date: Date) -> Bool {
+  @adds_up_to(figures, id, day => day == date) and figures.remaining == @left_after(id, date)
+}
+
+pub spec fn Ledger.is_total(self, figures: Figures, id: Str) -> Bool {
+  @adds_up_to(figures, id, _ => true) and figures.remaining == @left(id, _ => true)
+}
+
 // Whether the proposal had a grant on that date, or was scheduled.
 pub spec fn Ledger.has_entry(self, id: Str, date: Date) -> Bool {
   (any grant in @grants { grant.proposal == id and grant.date == date })
     or any charge in @charges { charge.proposal == id and charge.date == date }
+}
+
+// Each proposal begins the night with what the ledger gives it, and ends with what the ledger
+// leaves.
+pub spec fn Ledger.agrees_with(self, night: Night, date: Date) -> Bool {
+  every account in night.accounts {
+    account.proposal.allocation == @left_before(account.id, date)
+      and account.proposal.allocation - account.science - account.calibration
+        == @left_after(account.id, date)
+  }
+}
+
+pub spec fn Ledger.has_nothing_after(self, date: Date) -> Bool {
+  (every grant in @grants { grant.date <= date })
+    and every charge in @charges { charge.date <= date }
 }
 
 pub fn Ledger.new(grants: [Grant]) -> Ledger {
@@ -98,6 +122,14 @@ pub fn Ledger.charge(edit self, date: Date, night: Night) {
   claim @grants == old @grants
   claim @charges == old @charges + night.accounts.map(account => charge_of(account, date))
 
+  // What's left after a night is what was left before it, less just that night's charges.
+  claim if (every earlier in old @charges { earlier.date < date })
+      and every account in night.accounts {
+        account.proposal.allocation == (old self).left_before(account.id, date)
+      } {
+    @agrees_with(night, date)
+  }
+
   @charges.append(night.accounts.map(account => charge_of(account, date)))
 }
 
@@ -114,68 +146,115 @@ fn charge_of(account: night.Account, date: Date) -> Charge {
 pub fn Ledger.remaining(self, id: Str, date: Date) -> i128 {
   claim result == @left_after(id, date)
 
-  @filter((proposal, day) => proposal == id and day <= date).sum().remaining
+  @sum(id, day => day <= date).remaining
 }
 
 // Returns the accounts as they stood after that night, which is all that its reports may use.
 pub fn Ledger.up_to(self, date: Date) -> Ledger {
   claim result.grants == @grants.filter(grant => grant.date <= date)
   claim result.charges == @charges.filter(charge => charge.date <= date)
+  claim every id: Text {
+    result.left_before(id, date) == @left_before(id, date)
+      and result.left_after(id, date) == @left_after(id, date)
+  }
 
   @filter((_, day) => day <= date)
 }
 
 // Returns the figures of each date on which the proposal had a grant or was scheduled.
 pub fn Ledger.statement(self, id: Str) -> List<(Date, Figures)> {
-  claim every i in 1..result.size { result[i - 1].0 < result[i].0 }
+  claim every j, line in result {
+    every i in 0..j { result[i].0 < line.0 }
+  }
+
   claim every date: Date {
     @has_entry(id, date) == any line in result { line.0 == date }
   }
 
-  claim every line in result {
-    @adds_up_to(line.1, id, day => day == line.0) and line.1.remaining == @left_after(id, line.0)
+  claim every line in result { @is_line(line.1, id, line.0) }
+
+  own = @only(id)
+  dates = own.dates_of(id)
+  dates.map(date => (date, own.line_for(id, date)))
+}
+
+// This spares each line of a statement from going through the other proposals.
+fn Ledger.only(self, id: Str) -> Ledger {
+  claim every date: Date { result.has_entry(id, date) == @has_entry(id, date) }
+  claim every date: Date {
+    every figures: Figures {
+      result.is_line(figures, id, date) == @is_line(figures, id, date)
+    }
   }
+
+  @filter((proposal, _) => proposal == id)
+}
+
+fn Ledger.dates_of(self, id: Str) -> List<Date> {
+  claim every j, item in result {
+    every i in 0..j { result[i] < item }
+  }
+
+  claim every date: Date { result.has(date) == @has_entry(id, date) }
 
   own = @filter((proposal, _) => proposal == id)
   var dates = own.grants.map(grant => grant.date) + own.charges.map(charge => charge.date)
+  prove every date in dates { @has_entry(id, date) }
   dates.sort()
   dates.dedup()
-  dates.map(date => {
-    figures = own.filter((_, day) => day == date).sum()
-    (date, Figures { ..figures, remaining: own.remaining(id, date) })
-  })
+  dates
+}
+
+fn Ledger.line_for(self, id: Str, date: Date) -> Figures {
+  claim @is_line(result, id, date)
+
+  Figures { ..@sum(id, day => day == date), remaining: @remaining(id, date) }
 }
 
 // Returns the totals of each proposal that has a grant.
 pub fn Ledger.totals(self) -> List<(Text, Figures)> {
-  claim every i in 1..result.size { result[i - 1].0 < result[i].0 }
+  claim every j, line in result {
+    every i in 0..j { result[i].0 < line.0 }
+  }
+
   claim every id: Text {
     (any grant in @grants { grant.proposal == id }) == any line in result { line.0 == id }
   }
 
-  claim every line in result {
-    @adds_up_to(line.1, line.0, _ => true)
-      and line.1.remaining == line.1.granted - line.1.science - line.1.calibration
+  claim every line in result { @is_total(line.1, line.0) }
+
+  @proposals().map(id => (id, @total_for(id)))
+}
+
+fn Ledger.proposals(self) -> List<Text> {
+  claim every j, item in result {
+    every i in 0..j { result[i] < item }
+  }
+
+  claim every id: Text {
+    result.has(id) == any grant in @grants { grant.proposal == id }
   }
 
   var ids = @grants.map(grant => grant.proposal)
   ids.sort()
   ids.dedup()
-  ids.map(id => (id, @filter((proposal, _) => proposal == id).sum()))
+  ids
 }
 
-fn Ledger.sum(self) -> Figures {
-  given = @grants.sum(grant => i128(grant.seconds))
-  science = @charges.sum(charge => i128(charge.science))
-  calibration = @charges.sum(charge => i128(charge.calibration))
-  weather = @charges.sum(charge => i128(charge.weather))
-  Figures {
-    granted: given,
-    science,
-    calibration,
-    weather,
-    remaining: given - science - calibration,
-  }
+fn Ledger.total_for(self, id: Str) -> Figures {
+  claim @is_total(result, id)
+
+  @sum(id, _ => true)
+}
+
+fn Ledger.sum(self, id: Str, counts: fn(Date) -> Bool) -> Figures {
+  counted = @filter((proposal, day) => proposal == id and counts(day))
+  given = counted.grants.sum(grant => i128(grant.seconds))
+  science = counted.charges.sum(charge => i128(charge.science))
+  calibration = counted.charges.sum(charge => i128(charge.calibration))
+  weather = counted.charges.sum(charge => i128(charge.weather))
+  remaining = given - science - calibration
+  Figures { granted: given, science, calibration, weather, remaining }
 }
 
 // Keeps the grants and charges whose proposal and date are wanted.

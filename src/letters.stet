@@ -48,7 +48,7 @@ pub fn Letter.report(self, night: Night, ledger: Ledger? = none) -> Report {
   claim if @is_for_director { tables.summarizes(result, night, ledger) }
 
   // It has nothing else.
-  claim every title, _ in result { @may_have(title) }
+  claim every title, _ in result { @may_have(title, ledger) }
 
   var contents: Report = if @is_for_director { tables.summary(night, ledger) } else { Map() }
   for at, account in night.accounts {
@@ -59,7 +59,7 @@ pub fn Letter.report(self, night: Night, ledger: Ledger? = none) -> Report {
     }
 
     invariant if @is_for_director { tables.summarizes(contents, night, ledger) }
-    invariant every title, _ in contents { @may_have(title) }
+    invariant every title, _ in contents { @may_have(title, ledger) }
 
     if not @proposals.has(account.id) { continue }
     add_tables(edit contents, tables.for_proposal(night, account, ledger))
@@ -68,18 +68,18 @@ pub fn Letter.report(self, night: Night, ledger: Ledger? = none) -> Report {
         tables.reports_on(contents, night, ledger, night.accounts[i])
       }
     } by {
-      tables.titles_differ(night.accounts[i].id, account.id)
+      tables.titles_differ(night.accounts[i].id, account.id, ledger)
     }
 
-    proof tables.titles_differ_from_summary(account.id)
+    proof tables.titles_differ_from_summary(account.id, ledger)
   }
 
   contents
 }
 
-spec fn Letter.may_have(self, title: Str) -> Bool {
-  (@is_for_director and tables.is_summary_title(title))
-    or any id in @proposals { tables.is_title_for(title, id) }
+spec fn Letter.may_have(self, title: Str, ledger: Ledger?) -> Bool {
+  (@is_for_director and tables.is_summary_title(title, ledger))
+    or any id in @proposals { tables.is_title_for(title, id, ledger) }
 }
 
 fn add_tables(edit contents: Report, more: Report) {

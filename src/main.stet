@@ -44,6 +44,10 @@ fn plan_deliveries(
   settled: Night,
   ledger: Ledger? = none,
 ) -> List<plan.Delivery> {
+  proved require if ledger is some(kept) {
+    kept.agrees_with(settled, options.night) and kept.has_nothing_after(options.night)
+  }
+
   records = read_history(folder, options.night) catch e {
     fail if options.semester { semester.in_subfolder(options.night, e.message) } else { e }
   }

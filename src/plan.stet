@@ -27,6 +27,11 @@ pub fn deliveries(
   // No message is planned for a night that has a time outside the limits.
   proved require dates.is_within_limits(night, date)
 
+  // In a semester, what's left is the grants less the charges, and nothing later has a part in it.
+  proved require if ledger is some(kept) {
+    kept.agrees_with(night, date) and kept.has_nothing_after(date)
+  }
+
   // Everyone who is in this night, or was told that they were, has exactly one delivery.
   claim result.all_distinct(delivery => delivery.letter.to.key())
   claim every account in night.accounts {
@@ -128,7 +133,7 @@ spec fn is_report_for(
   director: Email,
 ) -> Bool {
   is_complete(contents, reader, night, ledger, director)
-    and every title, _ in contents { may_read(title, reader, night, director) }
+    and every title, _ in contents { may_read(title, reader, night, ledger, director) }
 }
 
 proof fn equal_report_is_for_them(
@@ -160,10 +165,17 @@ spec fn is_complete(
     }
 }
 
-spec fn may_read(title: Str, reader: Email, night: Night, director: Email) -> Bool {
-  (reader.key() == director.key() and tables.is_summary_title(title))
+spec fn may_read(
+  title: Str,
+  reader: Email,
+  night: Night,
+  ledger: Ledger?,
+  director: Email,
+) -> Bool {
+  (reader.key() == director.key() and tables.is_summary_title(title, ledger))
     or any account in night.accounts {
-      account.proposal.email.key() == reader.key() and tables.is_title_for(title, account.id)
+      account.proposal.email.key() == reader.key()
+        and tables.is_title_for(title, account.id, ledger)
     }
 }
 

@@ -15,9 +15,25 @@ pub fn latest(mailed: [Mailed]) -> List<Mailed> {
   }
 
   var last_nights = Map<Text, Date>()
-  for figure in mailed {
+  for at, figure in mailed {
+    invariant every id, night in last_nights {
+      any done in mailed[..at] { done.proposal == id and done.night == night }
+    }
+
+    invariant every done in mailed[..at] {
+      last_nights.get(done.proposal) is some(night) and done.night <= night
+    }
+
     edit last = last_nights.get_or_insert(figure.proposal, figure.night)
     if last < figure.night { last = figure.night }
+  }
+
+  prove every figure in mailed {
+    any other in mailed {
+      other.proposal == figure.proposal
+        and other.night == last_nights[figure.proposal]
+        and figure.night <= other.night
+    }
   }
 
   mailed.filter(figure => last_nights[figure.proposal] == figure.night)

@@ -17,13 +17,20 @@ pub type Semester {
 
 // Charges each night up to and including that of `date`, and returns that one too.
 pub fn Semester.read(folder: Path, date: Date) -> (Semester, Night) {
+  claim if succeeds { result.0.ledger.agrees_with(result.1, date) }
+
   ledger = Ledger(inputs.read_grants(folder))
   var semester = Semester { folder, nights: list_nights(folder), ledger }
   if not semester.nights.has(date) {
     fail BadInput { message: "--night: there's no subfolder called {date}" }
   }
 
-  for earlier in semester.nights.filter(night => night < date) { _ = semester.charge(earlier) }
+  for earlier in semester.nights.filter(night => night < date) {
+    invariant every charge in semester.ledger.charges { charge.date < date }
+
+    _ = semester.charge(earlier)
+  }
+
   settled = semester.charge(date)
   (semester, settled)
 }
@@ -36,6 +43,15 @@ pub fn in_subfolder(date: Date, message: Str) -> BadInput {
 }
 
 fn Semester.charge(edit self, date: Date) -> Night {
+  claim if succeeds and every earlier in old @ledger.charges { earlier.date < date } {
+    @ledger.agrees_with(result, date)
+  }
+
+  claim every charge in @ledger.charges { charge.date == date or (old @ledger.charges).has(charge) }
+
+  // An earlier night is held to the two limits, just as the one that's reported is.
+  claim if succeeds { dates.is_within_limits(result, date) }
+
   settled = inputs.read_night(@folder_of(date), @ledger.allocations(date)) catch e {
     fail in_subfolder(date, e.message)
   }

@@ -104,8 +104,6 @@ pub spec fn summarizes(contents: Report, night: Night, ledger: Ledger?) -> Bool 
     and (if ledger is some(kept) {
       contents.get("The semester so far, in seconds") is some(so_far)
         and lists_semester_totals(so_far, kept)
-    } else {
-      not contents.has("The semester so far, in seconds")
     })
     and contents.has("Dome closures")
     and contents.get("All exposures, in seconds") is some(exposed)
@@ -114,15 +112,16 @@ pub spec fn summarizes(contents: Report, night: Night, ledger: Ledger?) -> Bool 
     and lists_all_calibrations(calibrated, night)
 }
 
-pub spec fn is_summary_title(title: Str) -> Bool {
-  title is "The whole night" | "Proposals, in seconds" | "The semester so far, in seconds"
-    | "Dome closures" | "All exposures, in seconds" | "All calibrations, in seconds"
+pub spec fn is_summary_title(title: Str, ledger: Ledger?) -> Bool {
+  title is "The whole night" | "Proposals, in seconds" | "Dome closures"
+      | "All exposures, in seconds" | "All calibrations, in seconds"
+    or (ledger is not none and title == "The semester so far, in seconds")
 }
 
 // Only a night in a semester has a `ledger`, which ends with that night.
 pub fn summary(night: Night, ledger: Ledger? = none) -> Report {
   claim summarizes(result, night, ledger)
-  claim every title, _ in result { is_summary_title(title) }
+  claim every title, _ in result { is_summary_title(title, ledger) }
 
   var contents: Report = Map()
   contents["The whole night"] = night_totals(night)
@@ -173,7 +172,9 @@ fn proposals(night: Night) -> Table {
 fn semester_totals(ledger: Ledger) -> Table {
   claim lists_semester_totals(result, ledger)
 
-  semester_table("Proposal", ledger.totals())
+  lines = ledger.totals()
+  prove lines.all_distinct(line => line.0)
+  semester_table("Proposal", lines)
 }
 
 // Closures with the same times share a row, since a row's name has to be its own.
@@ -269,8 +270,6 @@ pub spec fn reports_on(contents: Report, night: Night, ledger: Ledger?, account:
     and (if ledger is some(kept) {
       contents.get("Semester for {account.id}, in seconds") is some(dated)
         and lists_dates(dated, kept, account.id)
-    } else {
-      not contents.has("Semester for {account.id}, in seconds")
     })
     and contents.get("Exposures for {account.id}, in seconds") is some(exposed)
     and lists_exposures(exposed, night, account.id)
@@ -278,9 +277,9 @@ pub spec fn reports_on(contents: Report, night: Night, ledger: Ledger?, account:
     and lists_calibrations(calibrated, night, account.id)
 }
 
-pub spec fn is_title_for(title: Str, id: Str) -> Bool {
+pub spec fn is_title_for(title: Str, id: Str, ledger: Ledger?) -> Bool {
   title == "Time for {id}"
-    or title == "Semester for {id}, in seconds"
+    or (ledger is not none and title == "Semester for {id}, in seconds")
     or title == "Exposures for {id}, in seconds"
     or title == "Calibrations for {id}, in seconds"
 }
@@ -299,23 +298,25 @@ pub proof fn equal_reports_say_the_same(a: Report, b: Report, night: Night, ledg
 }
 
 // Whatever the ids are, one proposal's tables can't take the place of another's.
-pub proof fn titles_differ(id: Str, other: Str) {
+pub proof fn titles_differ(id: Str, other: Str, ledger: Ledger?) {
   claim if id != other {
-    not is_title_for("Time for {id}", other)
-      and not is_title_for("Semester for {id}, in seconds", other)
-      and not is_title_for("Exposures for {id}, in seconds", other)
-      and not is_title_for("Calibrations for {id}, in seconds", other)
+    not is_title_for("Time for {id}", other, ledger)
+      and not is_title_for("Semester for {id}, in seconds", other, ledger)
+      and not is_title_for("Exposures for {id}, in seconds", other, ledger)
+      and not is_title_for("Calibrations for {id}, in seconds", other, ledger)
   }
 }
 
-pub proof fn titles_differ_from_summary(id: Str) {
-  claim every title: Text { not (is_title_for(title, id) and is_summary_title(title)) }
+pub proof fn titles_differ_from_summary(id: Str, ledger: Ledger?) {
+  claim every title: Text {
+    not (is_title_for(title, id, ledger) and is_summary_title(title, ledger))
+  }
 }
 
 // It says nothing of other proposals, so a correction to one only shows here if it moves a share.
 pub fn for_proposal(night: Night, account: Account, ledger: Ledger? = none) -> Report {
   claim reports_on(result, night, ledger, account)
-  claim every title, _ in result { is_title_for(title, account.id) }
+  claim every title, _ in result { is_title_for(title, account.id, ledger) }
 
   id = account.id
   var contents: Report = Map()
@@ -353,7 +354,16 @@ fn account_totals(account: Account) -> Table {
 fn own_semester(ledger: Ledger, id: Str) -> Table {
   claim lists_dates(result, ledger, id)
 
-  semester_table("Date", ledger.statement(id).map(((date, figures)) => ("{date}", figures)))
+  statement = ledger.statement(id)
+  lines = statement.map(((date, figures)) => ("{date}", figures))
+  prove every j, later in statement {
+    every i in 0..j { lines[i].0 != lines[j].0 }
+  } by {
+    time.date_texts_sort_by_date(statement[i].0, later.0)
+  }
+
+  prove lines.all_distinct(line => line.0)
+  semester_table("Date", lines)
 }
 
 fn own_exposures(night: Night, id: Str) -> Table {
@@ -386,7 +396,23 @@ fn totals(amounts: [(Text, i128)]) -> Table {
   )
 }
 
+spec fn shows_figures(table: Table, row: Str, figures: Figures) -> Bool {
+  has_figure(table, row, 0, figures.granted)
+    and has_figure(table, row, 1, figures.science)
+    and has_figure(table, row, 2, figures.calibration)
+    and has_figure(table, row, 3, figures.weather)
+    and has_figure(table, row, 4, figures.remaining)
+}
+
 fn semester_table(heading: Str, lines: [(Text, Figures)]) -> Table {
+  claim if lines.all_distinct(line => line.0) {
+    every line in lines { shows_figures(result, line.0, line.1) }
+  }
+
+  claim every row, _ in result.rows {
+    any line in lines { line.0 == row }
+  }
+
   Table(
     [heading, "Granted", "Science", "Calibration", "Weather", "Remaining"],
     lines.map(((name, figures)) => (name, figure_cells(figures))),
