@@ -59,6 +59,8 @@ pub fn Letter.report(self, night: Night, ledger: Ledger? = none) -> Report {
     }
 
     invariant if @is_for_director { tables.summarizes(contents, night, ledger) }
+
+    // No table is added that its reader may not have.
     invariant every title, _ in contents { @may_have(title, ledger) }
 
     if not @proposals.has(account.id) { continue }

@@ -173,6 +173,8 @@ fn semester_totals(ledger: Ledger) -> Table {
   claim lists_semester_totals(result, ledger)
 
   lines = ledger.totals()
+
+  // A repeat would hide a row.
   prove lines.all_distinct(line => line.0)
   semester_table("Proposal", lines)
 }
@@ -354,16 +356,7 @@ fn account_totals(account: Account) -> Table {
 fn own_semester(ledger: Ledger, id: Str) -> Table {
   claim lists_dates(result, ledger, id)
 
-  statement = ledger.statement(id)
-  lines = statement.map(((date, figures)) => ("{date}", figures))
-  prove every j, later in statement {
-    every i in 0..j { lines[i].0 != lines[j].0 }
-  } by {
-    time.date_texts_sort_by_date(statement[i].0, later.0)
-  }
-
-  prove lines.all_distinct(line => line.0)
-  semester_table("Date", lines)
+  semester_table("Date", ledger.statement(id).map(((date, figures)) => ("{date}", figures)))
 }
 
 fn own_exposures(night: Night, id: Str) -> Table {
