@@ -238,6 +238,24 @@ test "runs on one semester take turns, even for different nights" with scenarios
   })
 }
 
+test "a night that's being mailed on its own is waited for, and then corrected" with scenarios {
+  with_semester(() => {
+    name = "2027-01-07/schedule.csv"
+    correct(name, "end\n", "end,allocation\n")
+    correct(name, "Z\n", "Z,7200\n")
+    since = checkpoint()
+    set_peer("smtp", :slow(2s))
+    alone = start_command(command(7).replace(" --semester", "/2027-01-07"))
+    wait(1s)
+    correct(name, ",allocation", "")
+    correct(name, ",7200", "")
+    expect run_command(command(7)).exit_code == 0 and alone.wait_for_exit(1m) == 0
+    expect ["dir", "ann", "bo"].map(person => mail_to(since, person).size) == [2, 2, 2]
+    expect mail_to(since, "ann")[1]
+      .contains("What changed since version 1:\n  - Semester for P3, in seconds: added\n\n")
+  })
+}
+
 test "several runs at once mail each person once for each night" with scenarios {
   with_semester(() => {
     since = checkpoint()
