@@ -11,15 +11,15 @@ data Header { line: Int, names: List<Text> }
 pub type Row { pub readonly line: Int, cells: Map<Text, Text> }
 
 // Returns the cells in `columns`, without the spaces around them. Other columns are ignored,
-// unless they're `unwanted`.
-pub fn read(text: Str, columns: [Str], unwanted: [Str] = []) -> List<Row> {
-  read_csv(text, columns, unwanted) catch csv.ParseError(e) {
+// unless they're `unwanted` or `lists`. A column of lists may be left out, and is then all blank.
+pub fn read(text: Str, columns: [Str], unwanted: [Str] = [], lists: [Str] = []) -> List<Row> {
+  read_csv(text, columns, unwanted, lists) catch csv.ParseError(e) {
     fail BadLine { line: e.line, message: "{e.kind.message()}" }
   }
 }
 
 // A named reader would refuse some empty rows, and other columns that share a name.
-fn read_csv(text: Str, columns: [Str], unwanted: [Str]) -> List<Row> {
+fn read_csv(text: Str, columns: [Str], unwanted: [Str], lists: [Str]) -> List<Row> {
   var reader = csv.reader(text, ',')
   var header = Header { line: 1, names: [] }
   if next_row(edit reader) {
@@ -31,15 +31,17 @@ fn read_csv(text: Str, columns: [Str], unwanted: [Str]) -> List<Row> {
     fail BadLine { line: header.line, message: "remove the {name} column" }
   }
 
-  positions = columns.map(column => header.position(column))
+  present = columns + lists.filter(column => header.names.has(column))
+  positions = present.map(column => header.position(column))
   var rows = List<Row>()
   while next_row(edit reader) {
     var row = Row { line: reader.line, cells: Map() }
     if reader.row.size != header.names.size {
-      fail row.mistake("{csv.ErrorKind.wrong_cell_count.message()}")
+      fail row.mistake(header.explain_cell_count(reader.row, lists))
     }
 
-    for at, column in columns {
+    for column in lists { row.cells[column] = "" }
+    for at, column in present {
       cell = trim(reader.row[positions[at]])
       if cell.char_list().any(c => c.is_unsafe_to_print()) {
         fail row.mistake("{column} has a control character")
@@ -75,6 +77,18 @@ fn Header.position(self, column: Str) -> Size {
     else fail BadLine { line: @line, message: "there's no column called {column}" }
 }
 
+// A comma that isn't quoted splits a list into several cells.
+fn Header.explain_cell_count(self, cells: [Text], lists: [Str]) -> Text {
+  var message = "{csv.ErrorKind.wrong_cell_count.message()}"
+  for at, name in @names {
+    if cells.size > @names.size and lists.has(name) and not cells[at].is_blank() {
+      message.add(". If {name} has a comma, use a semicolon")
+    }
+  }
+
+  message
+}
+
 pub fn Row.mistake(self, message: Str) -> BadLine { BadLine { line: @line, message } }
 
 pub fn Row.text_or_blank(self, column: Str) -> Text {
@@ -85,6 +99,11 @@ pub fn Row.text(self, column: Str) -> Text {
   cell = @text_or_blank(column)
   if cell.is_empty() { fail @mistake("{column} is blank") }
   cell
+}
+
+// Returns what's between the semicolons, without the spaces around each item or any blank ones.
+pub fn Row.list(self, column: Str) -> List<Text> {
+  @text_or_blank(column).split(';').map(item => copy trim(item)).filter(item => not item.is_empty())
 }
 
 pub fn Row.seconds(self, column: Str) -> Int {

@@ -10,6 +10,7 @@ pub data Proposal {
   email: Email,
   allocation: i128,  // The seconds left before this night, which are negative after an overrun.
   blocks: List<Block> = [],
+  copy_to: List<Email> = [],  // from all of its rows, so an address may be repeated
 }
 
 // The proposals, by id.
@@ -24,9 +25,9 @@ pub fn parse(text: Str, allocations: Map<Text, i128>? = none) -> Schedule {
 
   columns: List<Str> = ["proposal", "investigator", "email", "instrument", "start", "end"]
   written = if allocations is none {
-    rows.read(text, columns + ["allocation"])
+    rows.read(text, columns + ["allocation"], lists: ["copy_to"])
   } else {
-    rows.read(text, columns, unwanted: ["allocation"])
+    rows.read(text, columns, unwanted: ["allocation"], lists: ["copy_to"])
   }
 
   var schedule = Map<Text, Proposal>()
@@ -43,6 +44,8 @@ pub fn parse(text: Str, allocations: Map<Text, i128>? = none) -> Schedule {
       instrument: row.text("instrument"),
       span: row.span(),
     })
+
+    proposal.copy_to.append(read_copy_to(row))
   }
 
   schedule
@@ -58,6 +61,12 @@ fn read_proposal(row: Row, id: Str, allocations: Map<Text, i128>?) -> Proposal {
       row.seconds("allocation")
     },
   }
+}
+
+fn read_copy_to(row: Row) -> List<Email> {
+  row.list("copy_to").map(item => {
+    Email.parse(item) else fail row.mistake("copy_to must be addresses separated by semicolons")
+  })
 }
 
 // Returns a column in which two rows for one proposal differ, though they have to agree.

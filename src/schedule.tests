@@ -82,3 +82,65 @@ test "just a semester's schedule has no allocation column, even if it has no row
     == "2: remove the allocation column"
   expect mistake_in(semester_header) == "1: there's no column called allocation"
 }
+
+// A schedule with a row of P1's for each of these cells.
+fn with_copy_to(cells: [Text]) -> Text {
+  "{header},Copy_To\n" + cells.map(cell => "P1,Ann,ann@x.org,CAM,{block},60,{cell}\n").join("")
+}
+
+table Observer | written: Str    | key: Str {
+  kim          | "kim@x.org"     | "kim@x.org"
+  capitals     | "Al@X.org"      | "al@x.org"
+  accented     | "zoë@müller.de" | "zoë@xn--mller-kva.de"
+}
+
+table Padding | text: Str {
+  bare        | ""
+  space       | " "
+  no_break    | "\u{a0}"
+  zero_width  | "\u{200b}\u{feff} "
+}
+
+test "every address on any of a proposal's rows counts, whatever spaces and spare semicolons it has" (
+  first: List<(Observer?, Padding)>,
+  others: List<List<(Observer?, Padding)>>,
+) {
+  cells = [first] + others
+  text = with_copy_to(cells.map(cell => {
+    cell.map(((observer, pad)) => "{pad.text}{observer?.written else ""}{pad.text}").join(";")
+  }))
+
+  expect parse(text)["P1"].copy_to.map(email => email.key())
+    == cells.flat_map(cell => cell.filter_map(((observer, _)) => copy observer?.key))
+}
+
+test "nobody is copied if copy_to is blank or left out" {
+  expect parse(with_copy_to([each("", " ", ";", " ; ;")]))["P1"].copy_to.is_empty()
+  expect parse("{header}\nP1,Ann,ann@x.org,CAM,{block},60\n")["P1"].copy_to.is_empty()
+}
+
+test "anything else in copy_to is a mistake" {
+  cell = each(
+    "Kim Sato",
+    "Kim <kim@x.org>",
+    "kim@x.org; zoe",
+    "kim@x.org zoe@x.org",
+    `"kim@x.org,zoe@x.org"`,
+    `"kim@x.org,"`,
+  )
+  expect mistake_in(with_copy_to(["kim@x.org", cell]))
+    == "3: copy_to must be addresses separated by semicolons"
+  expect mistake_in(with_copy_to(["kim@x.org\u{1b}"])) == "2: copy_to has a control character"
+}
+
+test "a comma that isn't quoted is traced to copy_to, unless that's blank or missing" {
+  miscounted = mistake_in("{header}\nP1,Ann,ann@x.org,CAM,{block},60,kim@x.org\n")
+  expect mistake_in(with_copy_to(["kim@x.org, zoe@x.org"]))
+    == "{miscounted}. If copy_to has a comma, use a semicolon"
+  expect mistake_in(with_copy_to([","])) == miscounted
+  expect mistake_in("{header},copy_to\nP1,Ann,ann@x.org,CAM,{block},60\n") == miscounted
+}
+
+test "copy_to can't be named twice" {
+  expect mistake_in("{header},copy_to,COPY_TO\n") == mistake_in("{header},email\n")
+}
