@@ -7,19 +7,25 @@ import ./tables
 
 pub data Letter { name: Text, to: Email, is_for_director: Bool = false, proposals: List<Text> = [] }
 
-// Returns the letters by their addresses' keys.
+// Returns the letters by their addresses' keys. Those that have only copies come last, in order.
 pub fn address(accounts: [Account], director: Email) -> Map<Text, Letter> {
   // No two letters go to the same person.
   claim every key, letter in result { letter.to.key() == key }
 
-  // Each proposal is in its investigator's letter, and nobody else's.
+  // Each proposal is in its investigator's letter and each of its observers', and nobody else's.
   claim every account in accounts {
     result.get(account.proposal.email.key()) is some(letter) and letter.proposals.has(account.id)
   }
 
+  claim every account in accounts {
+    every observer in account.proposal.copy_to {
+      result.get(observer.key()) is some(letter) and letter.proposals.has(account.id)
+    }
+  }
+
   claim every key, letter in result {
     every id in letter.proposals {
-      any account in accounts { account.id == id and account.proposal.email.key() == key }
+      any account in accounts { account.id == id and account.proposal.goes_to(key) }
     }
   }
 
@@ -36,7 +42,18 @@ pub fn address(accounts: [Account], director: Email) -> Map<Text, Letter> {
     letter.proposals.push(account.id)
   }
 
+  for (key, to, id) in copies(accounts) {
+    letters.get_or_insert(key, Letter { name: "", to }).proposals.push_unique(id)
+  }
+
   letters
+}
+
+// Returns the key, the address and the proposal's id for each copy, in order of key.
+fn copies(accounts: [Account]) -> List<(Text, Email, Text)> {
+  accounts
+    .flat_map(account => account.proposal.copy_to.map(to => (to.key(), to, account.id)))
+    .sorted_by(((key, _, _)) => key[..])
 }
 
 pub fn Letter.report(self, night: Night, ledger: Ledger? = none) -> Report {

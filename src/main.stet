@@ -17,7 +17,8 @@ import ./semester { Semester }
 import ./tables
 
 // Mails each investigator what their proposals got from a night, through the relay whose HOST:PORT
-// is in SMTP. If the relay needs a login, set SMTP_LOGIN to user:password@HOST.
+// is in SMTP. If the relay needs a login, set SMTP_LOGIN to user:password@HOST. Each address in the
+// schedule's copy_to column gets a copy of that proposal's report.
 data Options {
   folder: cli.File,     // holds schedule.csv, exposures.csv and closures.csv
   semester: Bool,       // keep accounts: FOLDER holds grants.csv, and a subfolder for each night

@@ -41,12 +41,20 @@ pub fn deliveries(
     }
   }
 
+  claim every account in night.accounts {
+    every observer in account.proposal.copy_to {
+      any delivery in result {
+        delivery.letter.to.key() == observer.key() and delivery.letter.proposals.has(account.id)
+      }
+    }
+  }
+
   claim every _, record in sent {
     any delivery in result { delivery.letter.to.key() == record.to.key() }
   }
 
-  // Nobody is assigned another person's proposal.
-  claim every delivery in result { is_all_their_own(delivery.letter, night) }
+  // Nobody is assigned another person's proposal, unless its copy_to names them.
+  claim every delivery in result { is_all_for_them(delivery.letter, night) }
 
   // The director has the summary, and nobody else does, even someone who had it before.
   claim any delivery in result { delivery.letter.to.key() == director.key() }
@@ -54,7 +62,7 @@ pub fn deliveries(
     delivery.letter.is_for_director == (delivery.letter.to.key() == director.key())
   }
 
-  // A message has all that its reader should hear about, and nothing that's another person's.
+  // A message has all that its reader should hear about, and nothing else.
   claim every delivery in result {
     if delivery.step is :send(message) {
       is_report_for(message.report, delivery.letter.to, night, ledger, director)
@@ -159,7 +167,7 @@ spec fn is_complete(
 ) -> Bool {
   (reader.key() != director.key() or tables.summarizes(contents, night, ledger))
     and every account in night.accounts {
-      if account.proposal.email.key() == reader.key() {
+      if account.proposal.goes_to(reader.key()) {
         tables.reports_on(contents, night, ledger, account)
       }
     }
@@ -174,15 +182,14 @@ spec fn may_read(
 ) -> Bool {
   (reader.key() == director.key() and tables.is_summary_title(title, ledger))
     or any account in night.accounts {
-      account.proposal.email.key() == reader.key()
-        and tables.is_title_for(title, account.id, ledger)
+      account.proposal.goes_to(reader.key()) and tables.is_title_for(title, account.id, ledger)
     }
 }
 
-spec fn is_all_their_own(letter: Letter, night: Night) -> Bool {
+spec fn is_all_for_them(letter: Letter, night: Night) -> Bool {
   every id in letter.proposals {
     any account in night.accounts {
-      account.id == id and account.proposal.email.key() == letter.to.key()
+      account.id == id and account.proposal.goes_to(letter.to.key())
     }
   }
 }
@@ -190,10 +197,18 @@ spec fn is_all_their_own(letter: Letter, night: Night) -> Bool {
 // Someone whom a correction has taken out of the night gets an empty letter, to withdraw theirs.
 fn recipients(night: Night, director: Email, sent: Map<Text, Sent>) -> List<Letter> {
   claim result.all_distinct(letter => letter.to.key())
-  claim every letter in result { is_all_their_own(letter, night) }
+  claim every letter in result { is_all_for_them(letter, night) }
   claim every account in night.accounts {
     any letter in result {
       letter.to.key() == account.proposal.email.key() and letter.proposals.has(account.id)
+    }
+  }
+
+  claim every account in night.accounts {
+    every observer in account.proposal.copy_to {
+      any letter in result {
+        letter.to.key() == observer.key() and letter.proposals.has(account.id)
+      }
     }
   }
 
@@ -209,7 +224,7 @@ fn recipients(night: Night, director: Email, sent: Map<Text, Sent>) -> List<Lett
   var owed = letters.address(night.accounts, director)
   spec current = owed
   for _, record in sent {
-    invariant every to, letter in owed { letter.to.key() == to and is_all_their_own(letter, night) }
+    invariant every to, letter in owed { letter.to.key() == to and is_all_for_them(letter, night) }
     invariant every to, letter in owed { letter.is_for_director == (to == director.key()) }
     invariant every to, letter in current { owed.get(to) is some(kept) and identical(kept, letter) }
     invariant every done, had in sent { _rest.has(done) or owed.has(had.to.key()) }

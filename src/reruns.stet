@@ -1,4 +1,5 @@
-// Finds the nights whose mail has left an investigator with a wrong remaining allocation.
+// Finds the nights whose mail has left an investigator or an observer with a wrong remaining
+// allocation.
 import time { Date }
 import ./ledger { Ledger }
 

@@ -80,3 +80,8 @@ fn disagreement(a: Proposal, b: Proposal) -> Text? {
 pub fn Proposal.is_scheduled_on(self, instrument: Str) -> Bool {
   @blocks.any(block => block.instrument == instrument)
 }
+
+// Whether the address with this key is its investigator's, or one that's copied.
+pub spec fn Proposal.goes_to(self, key: Str) -> Bool {
+  @email.key() == key or any observer in @copy_to { observer.key() == key }
+}

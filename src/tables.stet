@@ -332,7 +332,7 @@ pub fn for_proposal(night: Night, account: Account, ledger: Ledger? = none) -> R
   contents
 }
 
-// Reads back each proposal's remaining allocation from an investigator's report.
+// Reads back each proposal's remaining allocation from an investigator's report, or a copy.
 pub fn remaining_allocations(contents: Report) -> List<(Text, Text)> {
   contents.filter_map((title, table) => {
     id = try title.strip_prefix("Time for ")

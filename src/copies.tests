@@ -1,0 +1,162 @@
+// These tests run the real main on a simulated machine, with schedules that have copy_to.
+import server/scenarios {
+  CommandResult, run_command, write_file, checkpoint, mail_relay_address, Checkpoint,
+}
+import ./main
+
+const copies_text: [u8] = embed "../test/expected/copies.txt"
+const closed_text: [u8] = embed "../test/expected/copies_closed.txt"
+const command = "night --night 2027-01-06 --from night@example.org --director dir@example.org"
+
+const exposures_csv = """
+  id,start,duration,type,instrument,setup,proposal
+  f1,2027-01-06T21:00:00Z,100,flat,CAM,r,
+  e1,2027-01-06T22:00:00Z,1200,science,CAM,r,P1
+  e2,2027-01-06T23:00:00Z,900,science,CAM,r,P2
+  e3,2027-01-07T00:00:00Z,600,science,CAM,r,P1
+  """
+
+const closures_csv = "start,end,reason\n2027-01-06T23:10:00Z,2027-01-06T23:30:00Z,wind\n"
+
+// The arguments are the copy_to cells of P1's first block, P2's block and P1's second.
+fn copy_to(first: Str, of_p2: Str, second: Str, heading: Str = "copy_to") {
+  write_file(
+    "night/schedule.csv",
+    """
+      proposal,investigator,email,instrument,start,end,allocation,{heading}
+      P1,Ann Okafor,ann@example.org,CAM,2027-01-06T22:00:00Z,2027-01-06T23:00:00Z,36000,{first}
+      P2,Bo Lindqvist,bo@example.org,CAM,2027-01-06T23:00:00Z,2027-01-07T00:00:00Z,7200,{of_p2}
+      P1,Ann Okafor,ann@example.org,CAM,2027-01-07T00:00:00Z,2027-01-07T01:00:00Z,36000,{second}
+      """,
+  )
+}
+
+fn with_logs(scene: fn()) {
+  settings: [Str] = ["SMTP={mail_relay_address("smtp")}"]
+  scenarios.run(main.main, autostart: false, settings: settings, () => {
+    write_file("night/exposures.csv", exposures_csv)
+    write_file("night/closures.csv", closures_csv)
+    scene()
+  })
+}
+
+// The text of each mail that the relay has taken for this person.
+fn mail_to(since: Checkpoint, name: Str) -> List<Text> {
+  since.outgoing_calls("MAIL {name}@example.org").map(call => call.body.replace("\r\n", "\n"))
+}
+
+const opening = "Observing report for the night of 2027-01-06\n\n"
+
+// The tables that copies.txt has for this person.
+fn tables_of(name: Str) -> Text {
+  (_, some(rest)) = copies_text.utf8_lossy().cut_text("To: {name}@example.org\n{opening}")
+    else panic("they have a message there")
+  rest.cut_text("\nTo: ").0
+}
+
+// A dry run prints just these people's messages, each with the tables of those beside their name.
+fn expect_preview(messages: [(Str, List<Str>)]) {
+  texts = messages.map(((name, owners)) => {
+    "To: {name}@example.org\n{opening}{owners.map(owner => tables_of(owner)).join("\n")}\n"
+  })
+
+  expect run_command("{command} --dry-run") == CommandResult { stdout: texts.join("") }
+}
+
+test "an observer gets the investigator's report, and nobody else's changes" with scenarios {
+  with_logs(() => {
+    copy_to("", " ", ";")
+    expect_preview([("dir", ["dir"]), ("ann", ["ann"]), ("bo", ["bo"])])
+    copy_to("", "kim@example.org", "")
+    expect_preview([("dir", ["dir"]), ("ann", ["ann"]), ("bo", ["bo"]), ("kim", ["bo"])])
+  })
+}
+
+test "copies come last, in order of address, and are mailed as they're printed" with scenarios {
+  with_logs(() => {
+    copy_to("zoe@example.org ; Al@Example.org;", "kim@example.org", "lee@example.org", "Copy_To")
+    expect run_command("{command} --dry-run") == CommandResult { stdout: copies_text.utf8_lossy() }
+
+    since = checkpoint()
+    expect run_command(command).exit_code == 0
+    mails = since.outgoing_calls("MAIL")
+    expect mails[3..].map(call => call.header("to"))
+      == ["Al@Example.org", "kim@example.org", "lee@example.org", "zoe@example.org"]
+    expect mails[3..].map(call => call.body) == [1, 2, 1, 1].map(at => mails[at].body)
+    expect mails.all(call => call.header("subject") == opening.trim())
+  })
+}
+
+test "capitals don't change the order of the copies" with scenarios {
+  with_logs(() => {
+    copy_to("Zoe@example.org", "al@example.org", "")
+    expect_preview([
+      ("dir", ["dir"]),
+      ("ann", ["ann"]),
+      ("bo", ["bo"]),
+      ("al", ["bo"]),
+      ("zoe", ["ann"]),
+    ])
+  })
+}
+
+test "a copy covers the whole night, even one that was lost" with scenarios {
+  with_logs(() => {
+    copy_to("kim@example.org", "", "")
+    write_file("night/exposures.csv", exposures_csv.lines()[0])
+    write_file(
+      "night/closures.csv",
+      "start,end,reason\n2027-01-06T20:00:00Z,2027-01-07T06:00:00Z,humidity\n",
+    )
+    expect run_command("{command} --dry-run") == CommandResult { stdout: closed_text.utf8_lossy() }
+  })
+}
+
+test "an observer of two proposals gets one message, with each of them once" with scenarios {
+  with_logs(() => {
+    copy_to("kim@example.org;KIM@example.org", "Kim@example.org", "kim@EXAMPLE.org")
+    expect_preview([("dir", ["dir"]), ("ann", ["ann"]), ("bo", ["bo"]), ("kim", ["ann", "bo"])])
+  })
+}
+
+test "a director or an investigator who is copied still gets one message" with scenarios {
+  with_logs(() => {
+    copy_to("BO@example.org; al@example.org", "dir@example.org", "Ann@example.org")
+    expect_preview([
+      ("dir", ["dir", "bo"]),
+      ("ann", ["ann"]),
+      ("bo", ["ann", "bo"]),
+      ("al", ["ann"]),
+    ])
+
+    since = checkpoint()
+    expect run_command(command).exit_code == 0
+    expect since.outgoing_calls("MAIL").map(call => call.header("to")) == [
+      "dir@example.org",
+      "Ann Okafor <ann@example.org>",
+      "Bo Lindqvist <bo@example.org>",
+      "al@example.org",
+    ]
+    expect mail_to(since, "bo") == ["{opening}{tables_of("ann")}\n{tables_of("bo")}"]
+  })
+}
+
+// The night is refused in a dry run and in a real one, and nobody is mailed.
+fn expect_refused(arguments: Str, message: Str) {
+  since = checkpoint()
+  refusal = CommandResult { exit_code: 2, stderr: "night-report: {message}\n" }
+  expect run_command("{arguments} --dry-run") == refusal
+  expect run_command(arguments) == refusal
+  expect since.outgoing_calls("MAIL").is_empty()
+}
+
+const not_addresses = "copy_to must be addresses separated by semicolons"
+
+test "a name or a comma in copy_to stops the run before any mail" with scenarios {
+  with_logs(() => {
+    copy_to("", "Kim Sato", "")
+    expect_refused(command, "schedule.csv, line 3: {not_addresses}")
+    copy_to("kim@example.org", "", `"lee@example.org, zoe@example.org"`)
+    expect_refused(command, "schedule.csv, line 4: {not_addresses}")
+  })
+}
