@@ -1,6 +1,7 @@
 // These tests run the real main on a simulated machine, with schedules that have copy_to.
+import tasks
 import server/scenarios {
-  CommandResult, run_command, write_file, checkpoint, mail_relay_address, Checkpoint,
+  CommandResult, run_command, write_file, checkpoint, mail_relay_address, set_peer, Checkpoint,
 }
 import ./main
 
@@ -158,5 +159,88 @@ test "a name or a comma in copy_to stops the run before any mail" with scenarios
     expect_refused(command, "schedule.csv, line 3: {not_addresses}")
     copy_to("kim@example.org", "", `"lee@example.org, zoe@example.org"`)
     expect_refused(command, "schedule.csv, line 4: {not_addresses}")
+  })
+}
+
+// Runs the command, and returns the address of each mail that the relay took.
+fn mailed_by(arguments: Str, exit_code: Int = 0) -> List<Text> {
+  since = checkpoint()
+  expect run_command(arguments).exit_code == exit_code
+  since.outgoing_calls("MAIL").map(call => call.header("to"))
+}
+
+test "an address that's added to a mailed night is the only one to be mailed" with scenarios {
+  with_logs(() => {
+    copy_to("", "", "", "notes")
+    expect mailed_by(command).size == 3
+    copy_to("kim@example.org", "", "")
+    expect mailed_by(command) == ["kim@example.org"]
+    copy_to("al@example.org", "", "KIM@example.org; ann@example.org")
+    expect mailed_by(command) == ["al@example.org"]
+
+    since = checkpoint()
+    copy_to("al@example.org; bo@example.org", "", "kim@example.org")
+    expect mailed_by(command) == ["Bo Lindqvist <bo@example.org>"]
+    expect mail_to(since, "bo")[0].contains("since version 1:\n  - Time for P1: added\n")
+    expect mailed_by(command).is_empty()
+  })
+}
+
+test "a copy is corrected as its original is, and withdrawn once" with scenarios {
+  with_logs(() => {
+    copy_to("kim@example.org", "lee@example.org", "")
+    expect mailed_by(command).size == 5
+    since = checkpoint()
+    write_file("night/closures.csv", closures_csv.replace("23:30", "23:40"))
+    expect mailed_by(command).size == 3
+    expect mail_to(since, "lee") == mail_to(since, "bo")
+    expect mail_to(since, "lee")[0].contains("Seconds was 1200, now 1800;")
+
+    copy_to("", "lee@example.org", "")
+    expect mailed_by(command) == ["kim@example.org"]
+    expect mailed_by(command).is_empty()
+    expect mail_to(since, "kim")[0].contains("Your earlier report is withdrawn.")
+  })
+}
+
+test "a copy that's refused or unconfirmed exits with 1, until it's sent" with scenarios {
+  with_logs(() => {
+    copy_to("", "", "")
+    expect mailed_by(command).size == 3
+    copy_to("kim@example.org", "", "")
+    set_peer("smtp", :status(550))
+    expect run_command(command).exit_code == 1
+    set_peer("smtp", :drop)
+    expect run_command(command).stderr.ends_with("rerun with --resend kim@example.org\n")
+
+    set_peer("smtp", :ok)
+    expect mailed_by(command, exit_code: 1).is_empty()
+    expect mailed_by("{command} --resend Kim@example.org") == ["kim@example.org"]
+  })
+}
+
+test "two runs at once mail each copy once" with scenarios {
+  with_logs(() => {
+    copy_to("kim@example.org; bo@example.org", "kim@example.org", "")
+    since = checkpoint()
+    results = simulate(only: [], () => tasks.map_index(2, _ => run_command(command)))
+    expect results.all(result => result.exit_code == 0)
+    expect ["dir", "ann", "bo", "kim"].map(name => mail_to(since, name).size) == [1, 1, 1, 1]
+  })
+}
+
+test "whatever fails, an added observer is mailed once or warned of, and nobody else again"
+    with scenarios {
+  with_logs(() => {
+    copy_to("", "", "")
+    expect mailed_by(command).size == 3
+    copy_to("kim@example.org", "", "")
+    since = checkpoint()
+    _ = simulate(() => run_command(command))
+    rerun = run_command(command)
+    texts = mail_to(since, "kim")
+    expect since.outgoing_calls("MAIL").size == texts.size
+    expect texts == [opening + tables_of("ann")]
+      or (texts.is_empty() and rerun.stderr.contains("kim@example.org: may have been sent"))
   })
 }

@@ -356,8 +356,8 @@ test "a message that the relay never confirmed is only sent again on request" wi
   })
 }
 
-// Before each run, the logs and the director are set to one of a few states, so that a later run
-// often undoes a correction or repeats one.
+// Before each run, the logs, the director and P2's observers are set to one of a few states, so
+// that a later run often undoes a correction or repeats one.
 type Person = dir | ann | bo | cy
 type RelayState = working | never_confirms | refuses
 
@@ -366,6 +366,7 @@ data Run {
   is_arc_cut: Bool,
   director: Person,
   holder_of_p2: Person,
+  observers_of_p2: [Person?; 2],
   relay: RelayState,
   resend: Person?,
 }
@@ -373,6 +374,10 @@ data Run {
 type Runs = List<Run> where it.size <= 6
 
 fn Person.address(self) -> Text { "{@name}@example.org" }
+
+fn Run.shows_p2(self, person: Person) -> Bool {
+  person == @holder_of_p2 or @observers_of_p2.has(person)
+}
 
 // The facts that a person's report depends on. Everyone shares the flat, and P3 has the arc.
 fn Run.facts_for(self, person: Person) -> List<Text> {
@@ -382,7 +387,7 @@ fn Run.facts_for(self, person: Person) -> List<Text> {
   }
 
   if person == :ann { facts.push("P1 and P3 {@is_flat_cut} {@is_arc_cut}") }
-  if person == @holder_of_p2 { facts.push("P2 {@is_flat_cut}") }
+  if @shows_p2(person) { facts.push("P2 {@is_flat_cut}") }
   facts
 }
 
@@ -391,6 +396,10 @@ fn Run.prepare(self) {
   if @is_flat_cut { correct("exposures.csv", "100,flat", "90,flat") }
   if @is_arc_cut { correct("exposures.csv", "60,arc", "50,arc") }
   correct("schedule.csv", "bo@example.org", @holder_of_p2.address())
+  correct("schedule.csv", "\n", ",\n")
+  correct("schedule.csv", "allocation,", "allocation,copy_to")
+  copy_to = @observers_of_p2.map(observer => observer?.address() else "").join(";")
+  correct("schedule.csv", "7200,", "7200,{copy_to}")
   response: PeerResponse = match @relay {
     :working => :ok
     :never_confirms => :drop
@@ -424,7 +433,7 @@ fn expect_mail_of(run: Run, person: Person, told: Told, text: Str) {
   expect text.contains("is withdrawn") == told.facts.is_empty()
   expect text.contains("\nThe whole night\n") == (person == run.director)
   expect text.contains("\nTime for P1\n") == (person == :ann)
-  expect text.contains("\nTime for P2\n") == (person == run.holder_of_p2)
+  expect text.contains("\nTime for P2\n") == run.shows_p2(person)
   expect text.contains("\nTime for P3\n") == (person == :ann)
 }
 
@@ -436,16 +445,16 @@ fn expect_changes_since(arrived: Told, now: Told, person: Person, text: Str) {
 
   was_director = person == arrived.logs.director
   is_director = person == now.logs.director
-  held_p2 = person == arrived.logs.holder_of_p2
-  holds_p2 = person == now.logs.holder_of_p2
+  had_p2 = arrived.logs.shows_p2(person)
+  has_p2 = now.logs.shows_p2(person)
   sees_arc = person == :ann or (was_director and is_director)
-  sees_flat = sees_arc or (held_p2 and holds_p2)
+  sees_flat = sees_arc or (had_p2 and has_p2)
   expect lists[0].contains("e6: Duration was")
     == (sees_arc and arrived.logs.is_arc_cut != now.logs.is_arc_cut)
   expect lists[0].contains("e1: Duration was")
     == (sees_flat and arrived.logs.is_flat_cut != now.logs.is_flat_cut)
   expect lists[0].contains("The whole night: removed") == (was_director and not is_director)
-  expect lists[0].contains("Time for P2: added") == (holds_p2 and not held_p2)
+  expect lists[0].contains("Time for P2: added") == (has_p2 and not had_p2)
 }
 
 test "any series of corrections and reruns matches a model of each inbox" (runs: Runs)
