@@ -1,12 +1,16 @@
 // These tests run the real main on a simulated machine, with schedules that have copy_to.
+import codec
+import sha256
 import tasks
 import server/scenarios {
-  CommandResult, run_command, write_file, checkpoint, mail_relay_address, set_peer, Checkpoint,
+  CommandResult, remove_file, run_command, write_file, checkpoint, mail_relay_address, set_peer,
+  Checkpoint,
 }
 import ./main
 
 const copies_text: [u8] = embed "../test/expected/copies.txt"
 const closed_text: [u8] = embed "../test/expected/copies_closed.txt"
+const semester_text: [u8] = embed "../test/expected/copies_semester.txt"
 const command = "night --night 2027-01-06 --from night@example.org --director dir@example.org"
 
 const exposures_csv = """
@@ -242,5 +246,85 @@ test "whatever fails, an added observer is mailed once or warned of, and nobody 
     expect since.outgoing_calls("MAIL").size == texts.size
     expect texts == [opening + tables_of("ann")]
       or (texts.is_empty() and rerun.stderr.contains("kim@example.org: may have been sent"))
+  })
+}
+
+// Writes two nights into sem/, with these cells for the copy_to of P1's first block on each.
+fn write_semester(on_sixth: Str, on_seventh: Str) {
+  write_file("sem/grants.csv", "proposal,date,seconds\nP1,2027-01-01,36000\nP2,2027-01-01,7200\n")
+  write_file(
+    "sem/2027-01-06/schedule.csv",
+    """
+      proposal,investigator,email,instrument,start,end,copy_to
+      P1,Ann Okafor,ann@example.org,CAM,2027-01-06T22:00:00Z,2027-01-06T23:00:00Z,{on_sixth}
+      P2,Bo Lindqvist,bo@example.org,CAM,2027-01-06T23:00:00Z,2027-01-07T00:00:00Z,
+      P1,Ann Okafor,ann@example.org,CAM,2027-01-07T00:00:00Z,2027-01-07T01:00:00Z,
+      """,
+  )
+  write_file("sem/2027-01-06/exposures.csv", exposures_csv)
+  write_file("sem/2027-01-06/closures.csv", closures_csv)
+  write_file(
+    "sem/2027-01-07/schedule.csv",
+    """
+      proposal,investigator,email,instrument,start,end,copy_to
+      P1,Ann Okafor,ann@example.org,CAM,2027-01-07T22:00:00Z,2027-01-07T23:00:00Z,{on_seventh}
+      """,
+  )
+  write_file(
+    "sem/2027-01-07/exposures.csv",
+    """
+      id,start,duration,type,instrument,setup,proposal
+      f1,2027-01-07T21:00:00Z,40,flat,CAM,g,
+      e1,2027-01-07T22:00:00Z,1500,science,CAM,g,P1
+      """,
+  )
+  write_file("sem/2027-01-07/closures.csv", "start,end,reason\n")
+}
+
+const sixth =
+  "sem --semester --night 2027-01-06 --from night@example.org --director dir@example.org"
+
+const seventh = sixth.replace("01-06", "01-07")
+
+test "a copy has the semester's table, and only this night's schedule says who gets one"
+    with scenarios {
+  with_logs(() => {
+    write_semester("lee@example.org", "kim@example.org")
+    expect run_command("{seventh} --dry-run")
+      == CommandResult { stdout: semester_text.utf8_lossy() }
+    expect mailed_by(sixth)[3..] == ["lee@example.org"]
+    expect mailed_by(seventh)[2..] == ["kim@example.org"]
+
+    write_semester("lee@example.org; al@example.org", "kim@example.org")
+    expect mailed_by(sixth) == ["al@example.org"]
+    expect mailed_by(seventh).is_empty()
+  })
+}
+
+test "a mistake in an earlier night's copy_to is refused" with scenarios {
+  with_logs(() => {
+    write_semester("lee@example.org; zoe", "kim@example.org")
+    expect_refused(seventh, "subfolder 2027-01-06: schedule.csv, line 2: {not_addresses}")
+  })
+}
+
+test "a copy counts as mailing a remaining allocation, and the summary doesn't" with scenarios {
+  with_logs(() => {
+    copied = each("", "kim@example.org", "dir@example.org")
+    write_semester("", copied)
+    expect run_command(seventh).exit_code == 0
+
+    // This leaves sent/ as it is when the relay refuses just Ann's message.
+    remove_file("sem/2027-01-07/sent/{codec.hex(sha256.sha256("ann@example.org"))}.json")
+    write_file("sem/2027-01-06/exposures.csv", exposures_csv.replace("600", "500"))
+    warning: Text = if copied.is_empty() {
+      ""
+    } else {
+      "night-report: rerun --night 2027-01-07: it mailed a remaining allocation that's now wrong, for P1\n"
+    }
+
+    expect run_command(sixth).stderr == warning
+    expect run_command(seventh).exit_code == 0
+    expect run_command(sixth).stderr == ""
   })
 }
