@@ -42,18 +42,69 @@ pub fn address(accounts: [Account], director: Email) -> Map<Text, Letter> {
     letter.proposals.push(account.id)
   }
 
-  for (key, to, id) in copies(accounts) {
-    letters.get_or_insert(key, Letter { name: "", to }).proposals.push_unique(id)
-  }
-
+  add_copies(edit letters, copies(accounts))
   letters
 }
 
-// Returns the key, the address and the proposal's id for each copy, in order of key.
-fn copies(accounts: [Account]) -> List<(Text, Email, Text)> {
+// `key` is that of the address `to`.
+data Copied { key: Text, to: Email, proposal: Text }
+
+// Returns them in order of key.
+fn copies(accounts: [Account]) -> List<Copied> {
+  claim every account in accounts {
+    every observer in account.proposal.copy_to {
+      any copied in result {
+        copied.key == observer.key() and copied.proposal == account.id
+      }
+    }
+  }
+
+  claim every copied in result {
+    copied.to.key() == copied.key and any account in accounts {
+      account.id == copied.proposal and account.proposal.goes_to(copied.key)
+    }
+  }
+
   accounts
-    .flat_map(account => account.proposal.copy_to.map(to => (to.key(), to, account.id)))
-    .sorted_by(((key, _, _)) => key[..])
+    .flat_map(account => {
+      account.proposal.copy_to.map(to => Copied { key: to.key(), to, proposal: account.id })
+    })
+    .sorted_by(copied => copied.key[..])
+}
+
+fn add_copies(edit letters: Map<Text, Letter>, owed: [Copied]) {
+  claim have_copies(letters, old letters, owed)
+
+  for at, copied in owed {
+    invariant have_copies(letters, old letters, owed[..at])
+
+    edit letter = letters.get_or_insert(copied.key, Letter { name: "", to: copied.to })
+    letter.proposals.push(copied.proposal)
+  }
+}
+
+// The letters have what they had before and these copies, and nothing else.
+spec fn have_copies(letters: Map<Text, Letter>, before: Map<Text, Letter>, owed: [Copied]) -> Bool {
+  (every key, had in before {
+    letters.get(key) is some(letter) and every id in had.proposals { letter.proposals.has(id) }
+  })
+    and (every copied in owed {
+      letters.get(copied.key) is some(letter) and letter.proposals.has(copied.proposal)
+    })
+    and (every key, letter in letters {
+      if before.get(key) is some(had) {
+        identical(letter.to, had.to) and letter.is_for_director == had.is_for_director
+      } else {
+        not letter.is_for_director
+          and any copied in owed { copied.key == key and identical(copied.to, letter.to) }
+      }
+    })
+    and every key, letter in letters {
+      every id in letter.proposals {
+        (before.get(key) is some(had) and had.proposals.has(id))
+          or any copied in owed { copied.key == key and copied.proposal == id }
+      }
+    }
 }
 
 pub fn Letter.report(self, night: Night, ledger: Ledger? = none) -> Report {
