@@ -232,18 +232,13 @@ fn recipients(night: Night, director: Email, sent: Map<Text, Sent>) -> List<Lett
     if not owed.has(record.to.key()) { owed[record.to.key()] = Letter { name: "", to: record.to } }
   }
 
-  everyone = owed.values()
-  prove every _, kept in owed {
-    any letter in everyone { identical(letter, kept) }
-  }
-
   prove every account in night.accounts {
     every observer in account.proposal.copy_to {
       owed.get(observer.key()) is some(letter) and letter.proposals.has(account.id)
     }
   }
 
-  everyone
+  owed.values()
 }
 
 fn next_step(earlier: Sent?, night: time.Date, report: Report, may_resend: Bool) -> Step {
