@@ -1,6 +1,6 @@
 #!/usr/bin/env python3
 """Mails a night of 50,000 exposures and 300 proposals, and checks each investigator's figures
-against exact fractions that are worked out here."""
+against exact fractions that are worked out here. Then it adds 300 observers."""
 import random
 import re
 import time
@@ -63,11 +63,31 @@ relay = Relay()
 result, mails = relay.run("night")
 assert result.returncode == 0, result.stderr
 assert len(mails) == len(dict(mails)) == 101
+tables = {}
 for n in range(100):
     text = dict(mails)[f"pi{n}@example.org"]
     told = re.findall(r"Time for (\w+).*?not charged +(\d+).*?Remaining allocation +(\d+)", text, re.S)
     assert told == [(p, str(len(closed)), str(ALLOCATION - charged[p]))
                     for p in sorted(proposals[n::100])], told
+    tables.update(zip(sorted(proposals[n::100]), text.split("\nTime for ")[1:]))
 
 result, mails = relay.run("night")
 assert (result.returncode, mails) == (0, []), result.stderr
+
+# Each observer is copied on three proposals. One whose mail is refused holds up nobody else.
+observers = [f"observer{n}@example.org" for n in range(300)]
+schedule = Path("night/schedule.csv")
+cells = ["copy_to"] + ["; ".join(observers[n % 100::100]) for n in range(300)]
+schedule.write_text("".join(f"{line},{cell}\n"
+                            for line, cell in zip(schedule.read_text().splitlines(), cells)))
+relay.refused = [observers[0]]
+result, mails = relay.run("night")
+assert result.returncode == 1, result.stderr
+assert [to for to, _ in mails] == sorted(observers[1:])
+for to, text in mails:
+    copied = sorted(proposals[observers.index(to) % 100::100])
+    assert text.split("\nTime for ")[1:] == [tables[p] for p in copied], to
+
+relay.refused = []
+result, mails = relay.run("night")
+assert (result.returncode, [to for to, _ in mails]) == (0, observers[:1]), result.stderr
