@@ -61,3 +61,66 @@ README.md or NOTES.md allows each of these, but they could hurt someone. The fir
 6. **A relay that takes a message and never answers holds the run for ten minutes,** in silence.
    That's the mail library's limit for each message. The message was then rightly reported as "may
    have been sent", and the next one went out.
+
+## 2027-01-07, of 0d2041e
+I looked where the review above didn't, and found two more small bugs. Each is a warning that's
+missing or wrong. The code hasn't changed since that review, so its two bugs still stand.
+
+### What I tried
+All of it was with the built program, and a relay on the loopback address.
+- STARTTLS and port 465, certificates that are untrusted or for another host, four kinds of login,
+  odd passwords and settings, and refusals during TLS and the login. No password was printed, or
+  sent without trusted TLS.
+- Nights that were mailed by five earlier releases, and then rerun and corrected with this one. No
+  investigator was mailed twice. With the oldest two, the director got one correction if an
+  address wasn't ASCII before its @, since the summary now spells it differently.
+- About 40 odd addresses through sent/ and `--resend`, and 13 international ones in several
+  spellings each. Long and quoted names in the To header, and other ways to write a time.
+- Odd names for the folder and for a semester's other files. Links, relative, absolute and broken,
+  in place of a log, a night and sent/.
+- SIGINT, SIGTERM and SIGHUP while sending, closed output, a record that can't be saved, and a relay
+  that stalls or hangs up on one recipient.
+- Nights with 20,000 closures, 1,000 proposals, 10,000 shared frames or 30,000 blocks, which each
+  took under 7 s. With 184 mailed nights of 2,000 exposures, a rerun of the first took under 2 s.
+
+### Bugs
+**1. A later night that's a broken link is taken as never mailed, so a wrong figure gets no warning.**
+- Input: mail all three nights of example-semester/. Move 2027-01-09 away, and leave a link to
+  nothing in its place, by `ln -s gone 2027-01-09`. Add the grant `P1,2027-01-01,5`, and rerun the
+  6th. It's the same if just 2027-01-09/sent is the broken link.
+- Right answer: a warning that not every later night could be checked. NOTES.md counts a link that
+  can't be followed as a subfolder "since it may hide a night", and says "A later sent/ that can't
+  be read always gets one". A link out of the semester's folder does get it. With no link, the 9th
+  is named for P1.
+- What it did: it mailed the 6th's corrections, and exited with 0 with nothing on standard error.
+  Ann's latest figure for P1, from the 9th, is now wrong.
+
+**2. When `--from` is what the relay can't take, the warning offers to give up a withdrawal.**
+- Input: mail example/, and change bo@ to bob@ in the schedule. Rerun it with
+  `--from nuit-é@example.org`, through a relay that doesn't offer SMTPUTF8.
+- Right answer: exit code 1, and no file named. NOTES.md says that a refusal of the sender isn't for
+  good, and that no other warning offers a file. A rerun with `--from night@example.org` delivers
+  Bo's withdrawal.
+- What it did: it exited with 1, and said "bo@example.org: not sent: the mail was refused (at hello:
+  an address isn't ASCII, and the relay doesn't offer SMTPUTF8). To give up this withdrawal, remove
+  …/sent/bcab8abd….json". No warning mentions `--from`. I removed that file and mended `--from`.
+  The rerun exited with 0, and Bo was never told that the report is withdrawn.
+
+### For the owner to decide
+README.md or NOTES.md allows each of these, or says nothing. The first matters most.
+1. **A night that leaves the semester's folder refunds its charges, in silence.** Mail the 6th and
+   7th of example-semester/, replace the 6th's subfolder with 2027-01-06.zip, and run the 9th. It
+   exits with 0, and mails P1 31,767 s and P2 1,083 s, where they have 29,900 and 150. The 7th's
+   sent/ still lists the 6th's charges. Should a night that has vanished get a warning?
+2. **Ditto marks in a column that's ignored swallow a row.** Give closures.csv an `operator` column,
+   and type `"` in it on two rows running. That's valid CSV for one cell of two lines, so the second
+   row is lost. With example/ and a second row from 22:00 to 22:30, P1 was charged 1,800 s of
+   science with the dome closed, and the run exited with 0. Should a line break be refused in any
+   cell, as it is in those that are read?
+3. **A mistyped proposal id charges someone else, with no warning.** Change e3's P1 to P2 in
+   example/. Bo is charged its 1,800 s, though all of it is in Ann's block and none is in Bo's.
+4. **A mail that the relay took and then bounced can't be sent again with `--resend`.** The run says
+   "already sent, and nothing has changed", and exits with 0. The only way is to find that person's
+   file in sent/, which is named by a hash, and remove it.
+5. **A Mac's `._NAME.json` beside a record in sent/ stops that night's runs,** with exit code 2 and
+   "is damaged". A Mac can leave such files on a shared or FAT disk. The message does name the file.
