@@ -742,6 +742,38 @@ fn expect_refused(arguments: Str, message: Str) {
   expect mail_counts(since) == [0, 0, 0]
 }
 
+const line_break = "a cell has a line break, or a quote isn't closed. Look for a stray quote"
+
+test "ditto marks don't swallow a closure" with scenarios {
+  with_night(() => {
+    write_file(
+      "night/closures.csv",
+      """
+        start,end,reason
+        2027-01-06T21:30:00Z,2027-01-06T21:40:00Z,wind
+        2027-01-06T21:45:00Z,2027-01-06T21:50:00Z,"
+        2027-01-06T22:00:00Z,2027-01-06T22:30:00Z,"
+
+        """,
+    )
+    expect_refused(command, "closures.csv, line 3: {line_break}")
+  })
+}
+
+test "ditto marks in a column that's ignored don't swallow an exposure" with scenarios {
+  with_night(() => {
+    lines: List<Text> = [
+      "id,start,duration,type,observer,instrument,setup,proposal",
+      "f1,2027-01-06T21:00:00Z,100,flat,Lee,CAM,r,",
+      "e1,2027-01-06T22:00:00Z,1200,science,Lee,CAM,r,P1",
+      `e2,2027-01-06T23:00:00Z,900,science,",CAM,r,P2`,
+      `e3,2027-01-07T00:00:00Z,600,science,",CAM,r,P1`,
+    ]
+    write_file("night/exposures.csv", lines.join("\r\n") + "\r\n")
+    expect_refused(command, "exposures.csv, line 4: {line_break}")
+  })
+}
+
 fn outside(date: Str) -> Text { "is outside the 48 hours from 00:00 UTC on --night {date}" }
 
 test "a closure in the wrong year is refused" with scenarios {

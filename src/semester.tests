@@ -158,6 +158,19 @@ test "grants.csv has to be there, with no mistake even in a later grant" with sc
   })
 }
 
+test "a note of two lines in grants.csv is refused" with scenarios {
+  with_semester(() => {
+    write_file(
+      "2027A/grants.csv",
+      "proposal,date,seconds,note\nP1,2027-01-01,36000,\"first call\nranked A\"\n",
+    )
+    expect_refused(
+      6,
+      "grants.csv, line 2: a cell has a line break, or a quote isn't closed. Look for a stray quote",
+    )
+  })
+}
+
 test "a subfolder that isn't named by a date is refused" with scenarios {
   with_semester(() => {
     name = each("2027-1-7", "2027-02-30", "2027-01-07 copy", "sent")
