@@ -17,6 +17,7 @@
 11. No later night or later grant changes a night's reports.
 12. A copy has exactly the figures that the investigator gets for that proposal.
 13. If I add an address to a night that's been mailed, and rerun it, nobody else is mailed again.
+14. Each line of my files that isn't empty is read as its own row, or the run is refused.
 
 ## Other rules
 - An exposure that a closure cuts short is science for the seconds that the dome was open, and the rest is lost to weather. It's classed as lost only if the dome was closed for all of it.
@@ -38,7 +39,8 @@
 - Reports give times in UTC. `--night` is refused if the folder's sent/ is for another night. So a folder that was mailed under the wrong date can only be reported afresh, by removing sent/.
 - The first mistake in a file stops the run before any mail. These are mistakes: a blank cell (even a closure's reason, but not a setup, a copy_to or a calibration's proposal), a column that's read and named twice, a repeated exposure id, two exposures at once on one instrument, an exposure of over a day, a fraction of a second (though in a time, one of under a microsecond is dropped), an unknown type, a control character, science for a proposal that isn't scheduled on that instrument, and rows of one proposal that disagree on its investigator, address or allocation.
 - A mistake in a file or in sent/ is reported first, then a time outside `--night`, and then a night of over 24 hours. If several rows are outside `--night`, the message names the earliest that's too early, or else the latest. Files with no rows pass.
-- A comma in a copy_to that isn't quoted gives its row too many cells. So the message for such a row names copy_to too, unless the cell in that column is blank. A stray quote makes the file invalid CSV, and that message has just the file and the line.
+- A comma in a copy_to that isn't quoted gives its row too many cells. So the message for such a row names copy_to too, unless the cell in that column is blank. A stray quote makes the file invalid CSV, and that message has the file and the line, but no column.
+- A line break in a cell is any that Unicode has: LF, CR, a vertical tab, a form feed, U+0085, U+2028 or U+2029. Only LF and CR LF end a row. A quote that isn't closed on its own line gets the same message as a line break. A lone CR outside quotes has a message of its own.
 - Columns may come in any order and with any capitals. Other columns, empty rows and the spaces around a cell or an address in copy_to are ignored, including no-break and zero-width ones.
 - A log can't be a link to a file outside the night's folder, and the message says to copy the file into the folder. A link into a subfolder that can't be searched gets that message too.
 - A correction has the whole report, and lists the changes since the last version that went to that person. If that one was never confirmed, there's also a list for each older version, back to the last that was. A table that's added or removed takes one line. An empty cell is called blank, and a cell that really says blank is put in quotes.

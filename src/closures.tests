@@ -24,7 +24,8 @@ table Mistake  | row: Str                                         | message: Str
   still_closed | "2027-01-06T23:00:00Z,,wind"                     | "end is blank"
   fraction     | "2027-01-06T22:00:00.5Z,2027-01-06T23:00:00Z,wind" | "start must be in whole seconds"
   no_offset    | "2027-01-06T22:00:00,2027-01-06T23:00:00Z,wind"  | "start must be a time with its offset, such as 2027-01-06T22:00:00Z"
-  two_lines    | "2027-01-06T22:00:00Z,2027-01-06T23:00:00Z,\"a\nb\"" | "reason has a control character"
+  two_lines    | "2027-01-06T22:00:00Z,2027-01-06T23:00:00Z,\"a\nb\"" | "a cell has a line break, or a quote isn't closed. Look for a stray quote"
+  tab          | "2027-01-06T22:00:00Z,2027-01-06T23:00:00Z,a\tb" | "reason has a control character"
 }
 
 test "a mistake is reported with its line" {

@@ -6,6 +6,9 @@ import ./spans { Instant }
 
 pub data BadLine { line: Int, message: Text }
 
+// Parses each line alone, so that no quote can join it to the next. `row` has the cells of `line`.
+data Reader { lines: List<Str>, line: Size = 0, row: List<Text> = [] }
+
 data Header { line: Int, names: List<Text> }
 
 pub type Row { pub readonly line: Int, cells: Map<Text, Text> }
@@ -13,14 +16,7 @@ pub type Row { pub readonly line: Int, cells: Map<Text, Text> }
 // Returns the cells in `columns`, without the spaces around them. Other columns are ignored,
 // unless they're `unwanted` or `lists`. A column of lists may be left out, and is then all blank.
 pub fn read(text: Str, columns: [Str], unwanted: [Str] = [], lists: [Str] = []) -> List<Row> {
-  read_csv(text, columns, unwanted, lists) catch csv.ParseError(e) {
-    fail BadLine { line: e.line, message: "{e.kind.message()}" }
-  }
-}
-
-// A named reader would refuse some empty rows, and other columns that share a name.
-fn read_csv(text: Str, columns: [Str], unwanted: [Str], lists: [Str]) -> List<Row> {
-  var reader = csv.reader(text, ',')
+  var reader = Reader { lines: text.lines() }
   var header = Header { line: 1, names: [] }
   if next_row(edit reader) {
     names = reader.row.map(name => trim(name).lower_ascii())
@@ -57,13 +53,33 @@ fn read_csv(text: Str, columns: [Str], unwanted: [Str], lists: [Str]) -> List<Ro
 }
 
 // Moves to the next row that isn't empty. A spreadsheet writes an empty one as commas.
-fn next_row(edit reader: csv.Reader) -> Bool {
-  while reader.next() {
+fn next_row(edit reader: Reader) -> Bool {
+  while reader.lines.get(reader.line) is some(text) {
+    reader.line += 1
+    reader.row = split_cells(text, reader.line)
     if not reader.row.all(cell => cell.is_blank()) { return true }
   }
 
   false
 }
+
+fn split_cells(text: Str, line: Int) -> List<Text> {
+  broken = "a cell has a line break, or a quote isn't closed. Look for a stray quote"
+  var reader = csv.reader(text, ',')
+  has_cells = reader.next() catch e {
+    message = if e.kind is :unclosed_quote { broken } else { "{e.kind.message()}" }
+    fail BadLine { line, message }
+  }
+
+  for c in text.chars {
+    if is_line_break(c) { fail BadLine { line, message: broken } }
+  }
+
+  if has_cells { reader.row } else { [] }
+}
+
+// These are all that end a line in Unicode.
+fn is_line_break(c: Char) -> Bool { c is '\n'..='\r' | '\u{85}' | '\u{2028}' | '\u{2029}' }
 
 // Unlike unicode.trim, this also removes zero-width spaces.
 fn trim(cell: Str) -> Str { unicode.trim_where(cell, c => "{c}".is_blank()) }
