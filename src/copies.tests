@@ -166,6 +166,40 @@ test "a name or a comma in copy_to stops the run before any mail" with scenarios
   })
 }
 
+test "punctuation that isn't ASCII is no part of an address in copy_to" with scenarios {
+  with_logs(() => {
+    cell = each(
+      "“kim@example.org”",
+      "金，kim@example.org",
+      "kim@example.org；",
+      "al@example.org; “kim@example.org”",
+    )
+    copy_to("", cell, "")
+    expect_refused(command, "schedule.csv, line 3: {not_addresses}")
+  })
+}
+
+test "an address may be in any script, and a note may be quoted" with scenarios {
+  with_logs(() => {
+    copy_to("", "金3@example.org; संजय@example.org; o'brien@example.org; josé@example.org", "")
+    write_file(
+      "night/closures.csv",
+      closures_csv
+        .replace("reason", "reason,note")
+        .replace("wind", `"wind","gusts, and seeing 2.5"""`),
+    )
+    expect_preview([
+      ("dir", ["dir"]),
+      ("ann", ["ann"]),
+      ("bo", ["bo"]),
+      ("josé", ["bo"]),
+      ("o'brien", ["bo"]),
+      ("संजय", ["bo"]),
+      ("金3", ["bo"]),
+    ])
+  })
+}
+
 // Runs the command, and returns the address of each mail that the relay took.
 fn mailed_by(arguments: Str, exit_code: Int = 0) -> List<Text> {
   since = checkpoint()

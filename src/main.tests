@@ -774,6 +774,24 @@ test "ditto marks in a column that's ignored don't swallow an exposure" with sce
   })
 }
 
+test "punctuation that isn't ASCII is no part of an investigator's address" with scenarios {
+  with_night(() => {
+    correct("schedule.csv", "bo@", "金，bo@")
+    expect_refused(command, "schedule.csv, line 3: email must be one address")
+  })
+}
+
+test "punctuation that isn't ASCII is no part of the director's address, or the sender's"
+    with scenarios {
+  with_night(() => {
+    option = each("--director dir@example.org", "--from night@example.org")
+    expect_refused(
+      command.replace(option, option + each(";", "；")),
+      "{option.cut(' ').0} must be one e-mail address (see --help)",
+    )
+  })
+}
+
 fn outside(date: Str) -> Text { "is outside the 48 hours from 00:00 UTC on --night {date}" }
 
 test "a closure in the wrong year is refused" with scenarios {
