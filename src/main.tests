@@ -2,6 +2,7 @@
 import codec
 import sha256
 import tasks
+import unicode
 import server/scenarios {
   CommandResult, read_file, remove_file, run_command, write_file, checkpoint, mail_relay_address,
   set_peer, set_disk_fault, start_command, wait, Checkpoint, PeerResponse,
@@ -999,5 +1000,65 @@ test "a damaged log is refused or reported, without a crash or a hang" (
     taken = exposures.parse(texts[1], proposals) catch _ { return 0 }
     closed = closures.parse(texts[2]) catch _ { return 0 }
     report.text(tables.summary(night.settle(proposals, taken, closed))).size
+  })
+}
+
+// Where in an address a character may be typed.
+table Spot    | before: Str       | after: Str {
+  first       | ""                | "kim@example.org"
+  in_the_name | "k"               | "m@example.org"
+  in_a_domain | "kim@al"          | "la.org"
+  last        | "kim@example.org" | ""
+}
+
+// Where an address may be given.
+type Entry = email | copy_to | from | director
+
+// Returns the exit code of a dry run that's given the address there.
+fn Entry.exit_code_for(self, address: Str) -> Int {
+  given = Entry.all.map(entry => if entry == self { "{address}" } else { "al@example.org" })
+  [email, copy_to, from, director] = given else panic("there are four")
+  write_file(
+    "night/schedule.csv",
+    """
+      proposal,investigator,email,instrument,start,end,allocation,copy_to
+      P1,Al,{email},CAM,2027-01-06T22:00:00Z,2027-01-06T23:00:00Z,60,{copy_to}
+      """,
+  )
+  write_file("night/exposures.csv", exposures_csv.cut('\n').0)
+  run_command("night --night 2027-01-06 --from {from} --director {director} --dry-run").exit_code
+}
+
+// Picks a character that isn't ASCII from one of Unicode's categories. A surrogate isn't one.
+fn character_in(category: unicode.Category, range: u16, offset: u16) -> Char? {
+  ends = unicode.category_ranges(category.label) else panic("that's a category")
+  ranges = ends.chunks(2).map(pair => (max(pair[0], 128), pair[1])).filter(pair => pair.0 <= pair.1)
+  (first, last) = ranges[Int(range) % ranges.size]
+  Char.of(u32(first + Int(offset) % (last - first + 1)))
+}
+
+test "outside ASCII, an address may have any letter, digit or combining mark, and nothing else" (
+  entry: Entry,
+  spot: Spot,
+  range: u16,
+  offset: u16,
+) with scenarios {
+  with_night(() => {
+    for category in unicode.Category.all {
+      c = character_in(category, range, offset) else continue
+
+      // The spaces around a cell are ignored.
+      if "{c}".is_blank() and spot is :first | :last { continue }
+
+      address = "{spot.before}{c}{spot.after}"
+      is_allowed = "Lu Ll Lt Lm Lo Nd Mn Mc Me".words().has(category.label)
+      expect (address, entry.exit_code_for(address)) == (address, if is_allowed { 0 } else { 2 })
+    }
+  })
+}
+
+test "punctuation is refused even where a domain's ASCII form would hide it" with scenarios {
+  with_night(() => {
+    expect each(Entry.all).exit_code_for(each("kim@l·l.org", "kim@ア・ア.org")) == 2
   })
 }
