@@ -24,6 +24,7 @@
 - A proposal's time lost to weather is each closed second that falls in its scheduled blocks or in its science exposures, counted once.
 - "Exactly one message" means one for each version of a report. A rerun mails only the people whose report has changed.
 - An investigator or an observer is one address, whatever its capitals, however its accents are typed, and with its domain in either form. A person who is scheduled under two addresses gets a message at each.
+- A digit in an address is a decimal one, so ² and 〇 are refused, and so are invisible joiners. An address in sent/ or after `--resend` may have any punctuation that an earlier release mailed, so that its report can be withdrawn.
 - A calibration serves all of the night's science with the same instrument and setup, before or after it. Both have to be spelled alike, capitals included, and a blank setup is a setup like any other.
 - A standard star that lasts a second or more, with every second inside some closure, serves no science. The observatory pays for it, and it's in no investigator's report. Any other calibration is charged in full, even if it was taken during a closure.
 - A calibration's own proposal column is ignored.

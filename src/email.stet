@@ -4,6 +4,7 @@ import unicode
 
 pub type Email { pub readonly address: smtp.Address }
 
+// This takes any address that sent/ may have a record for. For a new one, use Entered.
 pub fn Email.parse(text: Str) -> Email? {
   address = (try smtp.Address.parse_international(text)).with_ascii_domain()
   Email { address }
@@ -28,6 +29,31 @@ pub Email is Shown {
 pub Email is FromText {
   misfit = "must be one e-mail address"
   fn read(text: Str) -> Email? { Email.parse(text) }
+}
+
+// An address that's given in a schedule, or as the director's or the sender's. Outside ASCII, it
+// has only letters, digits and combining marks.
+pub type Entered { pub readonly email: Email }
+
+pub fn Entered.parse(text: Str) -> Entered? {
+  // The text is checked as it was typed, since a domain's ASCII form can hide punctuation.
+  if not text.char_list().all(c => Int(c) < 128 or is_part_of_a_word(c)) { return none }
+  Entered { email: try Email.parse(text) }
+}
+
+fn is_part_of_a_word(c: Char) -> Bool {
+  unicode.is_letter(c)
+    or unicode.is_digit(c)
+    or unicode.category(c) is :nonspacing_mark | :spacing_mark | :enclosing_mark
+}
+
+pub Entered is Shown {
+  fn text(self) -> Text { "{@email}" }
+}
+
+pub Entered is FromText {
+  misfit = "must be one e-mail address"
+  fn read(text: Str) -> Entered? { Entered.parse(text) }
 }
 
 test "two spellings of one mailbox have one key" {

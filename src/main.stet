@@ -5,7 +5,7 @@ import cli
 import io
 import time
 import ./dates
-import ./email { Email }
+import ./email { Email, Entered }
 import ./history
 import ./inputs { BadInput, read_history, read_night }
 import ./ledger { Ledger }
@@ -23,8 +23,8 @@ data Options {
   folder: cli.File,     // holds schedule.csv, exposures.csv and closures.csv
   semester: Bool,       // keep accounts: FOLDER holds grants.csv, and a subfolder for each night
   night: time.Date,     // the date on which the night began
-  from: Email,          // who the messages come from
-  director: Email,      // who gets the summary of the whole night
+  from: Entered,        // who the messages come from
+  director: Entered,    // who gets the summary of the whole night
   resend: List<Email>,  // mail this person again, if the relay never confirmed their message
   dry_run: Bool,        // print each message, and send nothing
   no_tls: Bool,         // use a relay on this machine that has no TLS
@@ -60,7 +60,7 @@ fn plan_deliveries(
     }
   }
 
-  plan.deliveries(options.night, settled, ledger, options.director, records, options.resend)
+  plan.deliveries(options.night, settled, ledger, options.director.email, records, options.resend)
 }
 
 fn lock(folder: Path) -> io.Lock {
@@ -110,7 +110,7 @@ fn send_reports(
   deliveries: [plan.Delivery],
   summary: report.Report,
 ) -> u8 {
-  var outgoing = Outbox(folder, options.from, not options.no_tls) catch e {
+  var outgoing = Outbox(folder, options.from.email, not options.no_tls) catch e {
     fail BadInput { message: e.advice }
   }
 

@@ -1,5 +1,5 @@
 // The night's schedule, which has a row for each block of time that a proposal was given.
-import ./email { Email }
+import ./email { Email, Entered }
 import ./rows { Row }
 import ./spans { Span }
 
@@ -54,7 +54,8 @@ pub fn parse(text: Str, allocations: Map<Text, i128>? = none) -> Schedule {
 fn read_proposal(row: Row, id: Str, allocations: Map<Text, i128>?) -> Proposal {
   Proposal {
     investigator: row.text("investigator"),
-    email: Email.parse(row.text("email")) else fail row.mistake("email must be one address"),
+    email: Entered.parse(row.text("email"))?.email
+      else fail row.mistake("email must be one address"),
     allocation: if allocations is some(left) {
       left.get(id) else fail row.mistake("{id} has no grant by this night")
     } else {
@@ -65,7 +66,8 @@ fn read_proposal(row: Row, id: Str, allocations: Map<Text, i128>?) -> Proposal {
 
 fn read_copy_to(row: Row) -> List<Email> {
   row.list("copy_to").map(item => {
-    Email.parse(item) else fail row.mistake("copy_to must be addresses separated by semicolons")
+    Entered.parse(item)?.email
+      else fail row.mistake("copy_to must be addresses separated by semicolons")
   })
 }
 
