@@ -18,6 +18,7 @@
 12. A copy has exactly the figures that the investigator gets for that proposal.
 13. If I add an address to a night that's been mailed, and rerun it, nobody else is mailed again.
 14. Each line of my files that isn't empty is read as its own row, or the run is refused.
+15. A night's sent/ that can't be reached is never taken as empty.
 
 ## Other rules
 - An exposure that a closure cuts short is science for the seconds that the dome was open, and the rest is lost to weather. It's classed as lost only if the dome was closed for all of it.

@@ -75,8 +75,11 @@ pub fn files_of(folder: Path, keys: Set<Text>) -> Map<Text, List<Text>> {
 }
 
 fn record_names(folder: Path) -> List<Text> {
-  names = io.list_names("{folder}/sent") catch io.Error { reason: :missing, .. } { return [] }
-  names.filter(name => name.ends_with(".json"))
+  // A link to nothing, in place of the folder or its sent/, may hide what was mailed.
+  was_never_mailed = io.stat(folder) is not none and io.stat_no_follow("{folder}/sent") is none
+  if was_never_mailed { return [] }
+
+  io.list_names("{folder}/sent").filter(name => name.ends_with(".json"))
 }
 
 fn read_record(folder: Path, name: Str) -> Sent {

@@ -207,6 +207,7 @@ fn run(options: Options) -> u8 {
     io.read_text,
     io.list_names,
     io.stat,
+    io.stat_no_follow,
     inputs.links_outside,
   ]
 
