@@ -71,12 +71,12 @@ class Relay(socketserver.TCPServer):
         threading.Thread(target=self.serve_forever, daemon=True).start()
 
     def run(self, folder, options=("--no-tls",), settings={}, stdout=subprocess.PIPE,
-            night="2027-01-06"):
+            night="2027-01-06", sender="night@example.org"):
         """Runs the program, and returns its result and the (recipient, text) of each new mail."""
         self.mails, self.connections, self.logins = [], 0, 0
         result = subprocess.run(
             [os.environ["PROGRAM"], folder, "--night", night, *options,
-             "--from", "night@example.org", "--director", "dir@example.org"],
+             "--from", sender, "--director", "dir@example.org"],
             env={**os.environ, "SMTP": f"127.0.0.1:{self.server_address[1]}", **settings},
             stdout=stdout, stderr=subprocess.PIPE, text=True, timeout=300)
         return result, self.mails
