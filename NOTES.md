@@ -2,6 +2,7 @@
 
 ## Open questions about the spec
 - What does an investigator get who is also in another proposal's copy_to? A separate copy would break rule 5 and SPEC.md's "exactly one message", so the copy's tables go in their one message. That takes copy_to as an exception to rule 6's "nobody else's" for investigators too, as it has to be for every other observer. The other choice is to send them no copy, though the schedule asks for one.
+- Should a refusal with a general status, such as 554 5.7.1 in answer to the recipient, still offer to give up a withdrawal? Some relays use one for a bad sender too, and only say so in their words, which the program doesn't get. That's the one gap in rule 16. The offer stays, since without it a recipient who is refused that way would make every rerun exit with 1.
 
 ## Rules that must always hold
 1. The charges for a calibration frame add up to exactly its duration.
@@ -19,6 +20,7 @@
 13. If I add an address to a night that's been mailed, and rerun it, nobody else is mailed again.
 14. Each line of my files that isn't empty is read as its own row, or the run is refused.
 15. A night's sent/ that can't be reached is never taken as empty.
+16. I'm never advised to give up a withdrawal because of a fault in `--from`.
 
 ## Other rules
 - An exposure that a closure cuts short is science for the seconds that the dome was open, and the rest is lost to weather. It's classed as lost only if the dome was closed for all of it.
@@ -48,7 +50,8 @@
 - A correction has the whole report, and lists the changes since the last version that went to that person. If that one was never confirmed, there's also a list for each older version, back to the last that was. A table that's added or removed takes one line. An empty cell is called blank, and a cell that really says blank is put in quotes.
 - Someone whom a correction takes out of the night, or a director who is replaced, is told once that their report is withdrawn.
 - A withdrawal that the relay refuses is tried again by each rerun, which exits with 1. If it's refused for good, the warning names the file in sent/ whose removal gives it up, or each of them if an earlier release left another. No other warning offers that.
-- A refusal is for good if it's a 5xx, other than 530, in answer to the recipient or the message, or if the relay can't take the address at all. A refusal of this host, the login or the sender isn't.
+- A refusal is for good if it's a 5xx, other than 530, in answer to the recipient or the message, or if the relay can't take the recipient's address at all. A refusal of this host, the login or the sender isn't.
+- The warning says that the relay can't take `--from` if its status is about the sender, at any step: 5.1.7, 5.1.8, 5.7.20 to 5.7.24, 5.7.26, 5.7.27 or 5.7.60. So it does if `--from` isn't ASCII and the relay has no SMTPUTF8, or answers 5.6.7 or 5.6.9, even if the recipient's address isn't ASCII either.
 - An unconfirmed message makes each rerun exit with 1, until it's resent or corrected.
 - A refused address holds up nobody else. If the relay itself is at fault, the remaining messages wait for a rerun.
 - A 530 from the relay, at any step, gets the advice to set `SMTP_LOGIN`, and to leave out `--no-tls` if that was given. A relay that refuses this host's name gets the advice to check the domain of `--from`.

@@ -132,7 +132,7 @@ fn Outbox.send(edit self, letter: Letter, message: Message, earlier: Sent?) -> O
     true
   })
 
-  if verdict is :busy(e) { @relay_fault = refusals.explain("{e}", @use_tls) }
+  if verdict is :busy(e) { @relay_fault = refusals.explain("{e}", @sender, @use_tls) }
   match verdict {
     :done(_) => {
       history.save(@folder, Sent { to: letter.to, message, is_confirmed: true }) catch e {
@@ -143,8 +143,8 @@ fn Outbox.send(edit self, letter: Letter, message: Message, earlier: Sent?) -> O
     }
     :outcome_unknown(e) => :unconfirmed("{e}")
     :retry(refusal) | :busy(refusal) | :give_up(refusal, _) => {
-      reason = disk_fault else refusals.explain("{refusal}", @use_tls)
-      is_for_good = refusals.is_for_good(verdict)
+      reason = disk_fault else refusals.explain("{refusal}", @sender, @use_tls)
+      is_for_good = refusals.is_for_good(verdict, @sender)
       if is_marked {
         history.restore(@folder, letter.to, earlier) catch e {
           doubt = "a rerun may take it for unconfirmed: {e.unquoted()}"
