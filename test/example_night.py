@@ -61,3 +61,10 @@ assert (result.returncode, result.stderr, len(mails)) == (0, "", 1), result.stde
 result, mails = relay.run("night", stdout=full_disk)
 assert (result.returncode, mails) == (3, []), result.stderr
 assert result.stderr.startswith("night-report: the summary wasn't printed: "), result.stderr
+
+# README.md's first command is a dry run, which treats its output in the same way.
+result, _ = relay.run("night", options=["--dry-run"], stdout=full_disk)
+assert result.returncode == 3, result.stderr
+assert result.stderr.startswith("night-report: the summary wasn't printed: "), result.stderr
+result, _ = relay.run("night", options=["--dry-run"], stdout=closed_pipe)
+assert (result.returncode, result.stderr) == (0, ""), result.stderr
