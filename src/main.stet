@@ -214,8 +214,8 @@ fn run(options: Options) -> u8 {
   // Nothing is mailed without a plan for --night, which only a night within the limits can have.
   claim before Outbox.deliver(_, _) { plan.deliveries(date: options.night) returned _ }
 
-  // A print to a closed pipe ends the program, which would hide a warning about unsent mail.
-  claim never uses Console except [preview, io.write_stdout]
+  // Any other print ends the program if its output is lost, with no warnings and the wrong code.
+  claim never uses Console except [io.write_stdout]
 
   if options.semester { return report_in_semester(options) }
   if options.dry_run {
