@@ -67,4 +67,4 @@ With `--semester`:
 - The latest night to have mailed a figure goes by proposal, and not by reader. So an observer's night isn't named once a later night has mailed that proposal's figure to anyone.
 - A mistake in a later night's logs prevents the check of that night and of those after it, and gets a warning only if one of them is the latest to have mailed some proposal's figure. A later sent/ that can't be read always gets one, and no night before it is named, since it may hold later figures.
 - A run that's refused names no nights to rerun.
-- A dry run takes its turn too. It exits with 3 if its messages couldn't be printed, and a closed pipe doesn't hide its warnings.
+- A dry run takes its turn too, and a closed pipe doesn't hide its warnings.

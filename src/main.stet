@@ -76,11 +76,9 @@ fn previewed(delivery: plan.Delivery) -> Text {
   }
 }
 
-fn preview(options: Options) {
-  folder = options.folder.path()
-  for delivery in plan_deliveries(options, folder, read_night(folder)) {
-    Console.print(previewed(delivery))
-  }
+// Returns the exit code.
+fn preview(deliveries: [plan.Delivery]) -> u8 {
+  if print(deliveries.map(delivery => "{previewed(delivery)}\n").join("")) { 0 } else { 3 }
 }
 
 // Returns the exit code.
@@ -94,7 +92,7 @@ fn report_in_semester(options: Options) -> u8 {
   so_far = semester.ledger.up_to(options.night)
   deliveries = plan_deliveries(options, folder, settled, so_far)
   exit_code: u8 = if options.dry_run {
-    if print(deliveries.map(delivery => "{previewed(delivery)}\n").join("")) { 0 } else { 3 }
+    preview(deliveries)
   } else {
     send_reports(options, folder, deliveries, tables.summary(settled, so_far))
   }
@@ -149,10 +147,10 @@ fn progress(delivery: plan.Delivery, outcome: outbox.Outcome) -> Text {
 }
 
 // Returns false if the text was lost. A reader that stops early, as `head` does, has lost nothing.
-fn print(text: Str) -> Bool {
+fn print(text: Str, what: Str = "summary") -> Bool {
   io.write_stdout(text) catch e {
     if e.reason is :closed { return true }
-    warn("the summary wasn't printed: {e.unquoted()}")
+    warn("the {what} wasn't printed: {e.unquoted()}")
     return false
   }
 
@@ -218,20 +216,24 @@ fn run(options: Options) -> u8 {
   claim never uses Console except [io.write_stdout]
 
   if options.semester { return report_in_semester(options) }
+
+  folder = options.folder.path()
   if options.dry_run {
-    preview(options)
-    return 0
+    return preview(plan_deliveries(options, folder, read_night(folder)))
   }
 
   // The logs are read under the lock too, so that a run with old ones can't undo a correction.
-  folder = options.folder.path()
   _lock = lock(folder)
   settled = read_night(folder)
   send_reports(options, folder, plan_deliveries(options, folder, settled), tables.summary(settled))
 }
 
 fn main() -> u8 {
-  options = cli.read<Options>("night-report") catch e { return cli.report(e) }
+  options = cli.read<Options>("night-report", prints_help: false) catch e {
+    if e.reason is not :help { return cli.report(e) }
+    return if print(e.help.map(line => "{line}\n").join(""), "help") { 0 } else { 3 }
+  }
+
   run(options) catch e {
     warn(e.message)
     2
