@@ -1,7 +1,6 @@
 # Notes
 
 ## Open questions about the spec
-- What does an investigator get who is also in another proposal's copy_to? A separate copy would break rule 5 and SPEC.md's "exactly one message", so the copy's tables go in their one message. That takes copy_to as an exception to rule 6's "nobody else's" for investigators too, as it has to be for every other observer. The other choice is to send them no copy, though the schedule asks for one.
 - Should a refusal with a general status, such as 554 5.7.1 in answer to the recipient, still offer to give up a withdrawal? Some relays use one for a bad sender too, and only say so in their words, which the program doesn't get. That's the one gap in rule 16. The offer stays, since without it a recipient who is refused that way would make every rerun exit with 1.
 
 ## Rules that must always hold
