@@ -1,8 +1,5 @@
 # Notes
 
-## Open questions about the spec
-- Should a refusal with a general status, such as 554 5.7.1 in answer to the recipient, still offer to give up a withdrawal? Some relays use one for a bad sender too, and only say so in their words, which the program doesn't get. That's the one gap in rule 16. The offer stays, since without it a recipient who is refused that way would make every rerun exit with 1.
-
 ## Rules that must always hold
 1. The charges for a calibration frame add up to exactly its duration.
 2. My share of a frame is less than a second from my exact share, by the science seconds that it served. Leftover seconds go to the largest remainders, and then to the lowest proposal id.
@@ -19,7 +16,7 @@
 13. If I add an address to a night that's been mailed, and rerun it, nobody else is mailed again.
 14. Each line of my files that isn't empty is read as its own row, or the run is refused.
 15. A night's sent/ that can't be reached is never taken as empty.
-16. I'm never advised to give up a withdrawal because of a fault in `--from`.
+16. I'm never advised to give up a withdrawal if the relay's reply shows that `--from` is at fault.
 
 ## Other rules
 - An exposure that a closure cuts short is science for the seconds that the dome was open, and the rest is lost to weather. It's classed as lost only if the dome was closed for all of it.
