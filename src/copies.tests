@@ -1,17 +1,15 @@
 // These tests run the real main on a simulated machine, with schedules that have copy_to.
-import codec
-import sha256
 import tasks
 import server/scenarios {
-  CommandResult, remove_file, run_command, write_file, checkpoint, mail_relay_address, set_peer,
-  Checkpoint,
+  CommandResult, remove_file, run_command, write_file, checkpoint, set_peer,
 }
-import ./main
+import ./helpers {
+  command, expect_refused, mail_counts, mail_to, record_path, semester_command, with_files,
+}
 
 const copies_text: [u8] = embed "../test/expected/copies.txt"
 const closed_text: [u8] = embed "../test/expected/copies_closed.txt"
 const semester_text: [u8] = embed "../test/expected/copies_semester.txt"
-const command = "night --night 2027-01-06 --from night@example.org --director dir@example.org"
 
 const exposures_csv = """
   id,start,duration,type,instrument,setup,proposal
@@ -37,17 +35,7 @@ fn copy_to(first: Str, of_p2: Str, second: Str, heading: Str = "copy_to") {
 }
 
 fn with_logs(scene: fn()) {
-  settings: [Str] = ["SMTP={mail_relay_address("smtp")}"]
-  scenarios.run(main.main, autostart: false, settings: settings, () => {
-    write_file("night/exposures.csv", exposures_csv)
-    write_file("night/closures.csv", closures_csv)
-    scene()
-  })
-}
-
-// The text of each mail that the relay has taken for this person.
-fn mail_to(since: Checkpoint, name: Str) -> List<Text> {
-  since.outgoing_calls("MAIL {name}@example.org").map(call => call.body.replace("\r\n", "\n"))
+  with_files([("night/exposures.csv", exposures_csv), ("night/closures.csv", closures_csv)], scene)
 }
 
 const opening = "Observing report for the night of 2027-01-06\n\n"
@@ -144,15 +132,6 @@ test "a director or an investigator who is copied still gets one message" with s
     ]
     expect mail_to(since, "bo") == ["{opening}{tables_of("ann")}\n{tables_of("bo")}"]
   })
-}
-
-// The night is refused in a dry run and in a real one, and nobody is mailed.
-fn expect_refused(arguments: Str, message: Str) {
-  since = checkpoint()
-  refusal = CommandResult { exit_code: 2, stderr: "night-report: {message}\n" }
-  expect run_command("{arguments} --dry-run") == refusal
-  expect run_command(arguments) == refusal
-  expect since.outgoing_calls("MAIL").is_empty()
 }
 
 const not_addresses = "copy_to must be addresses separated by semicolons"
@@ -263,7 +242,7 @@ test "two runs at once mail each copy once" with scenarios {
     since = checkpoint()
     results = simulate(only: [], () => tasks.map_index(2, _ => run_command(command)))
     expect results.all(result => result.exit_code == 0)
-    expect ["dir", "ann", "bo", "kim"].map(name => mail_to(since, name).size) == [1, 1, 1, 1]
+    expect mail_counts(since, ["dir", "ann", "bo", "kim"]) == [1, 1, 1, 1]
   })
 }
 
@@ -283,11 +262,11 @@ test "whatever fails, an added observer is mailed once or warned of, and nobody 
   })
 }
 
-// Writes two nights into sem/, with these cells for the copy_to of P1's first block on each.
+// Writes two nights into 2027A/, with these cells for the copy_to of P1's first block on each.
 fn write_semester(on_sixth: Str, on_seventh: Str) {
-  write_file("sem/grants.csv", "proposal,date,seconds\nP1,2027-01-01,36000\nP2,2027-01-01,7200\n")
+  write_file("2027A/grants.csv", "proposal,date,seconds\nP1,2027-01-01,36000\nP2,2027-01-01,7200\n")
   write_file(
-    "sem/2027-01-06/schedule.csv",
+    "2027A/2027-01-06/schedule.csv",
     """
       proposal,investigator,email,instrument,start,end,copy_to
       P1,Ann Okafor,ann@example.org,CAM,2027-01-06T22:00:00Z,2027-01-06T23:00:00Z,{on_sixth}
@@ -295,30 +274,28 @@ fn write_semester(on_sixth: Str, on_seventh: Str) {
       P1,Ann Okafor,ann@example.org,CAM,2027-01-07T00:00:00Z,2027-01-07T01:00:00Z,
       """,
   )
-  write_file("sem/2027-01-06/exposures.csv", exposures_csv)
-  write_file("sem/2027-01-06/closures.csv", closures_csv)
+  write_file("2027A/2027-01-06/exposures.csv", exposures_csv)
+  write_file("2027A/2027-01-06/closures.csv", closures_csv)
   write_file(
-    "sem/2027-01-07/schedule.csv",
+    "2027A/2027-01-07/schedule.csv",
     """
       proposal,investigator,email,instrument,start,end,copy_to
       P1,Ann Okafor,ann@example.org,CAM,2027-01-07T22:00:00Z,2027-01-07T23:00:00Z,{on_seventh}
       """,
   )
   write_file(
-    "sem/2027-01-07/exposures.csv",
+    "2027A/2027-01-07/exposures.csv",
     """
       id,start,duration,type,instrument,setup,proposal
       f1,2027-01-07T21:00:00Z,40,flat,CAM,g,
       e1,2027-01-07T22:00:00Z,1500,science,CAM,g,P1
       """,
   )
-  write_file("sem/2027-01-07/closures.csv", "start,end,reason\n")
+  write_file("2027A/2027-01-07/closures.csv", "start,end,reason\n")
 }
 
-const sixth =
-  "sem --semester --night 2027-01-06 --from night@example.org --director dir@example.org"
-
-const seventh = sixth.replace("01-06", "01-07")
+const sixth = semester_command(6)
+const seventh = semester_command(7)
 
 test "a copy has the semester's table, and only this night's schedule says who gets one"
     with scenarios {
@@ -349,8 +326,8 @@ test "a copy counts as mailing a remaining allocation, and the summary doesn't" 
     expect run_command(seventh).exit_code == 0
 
     // This leaves sent/ as it is when the relay refuses just Ann's message.
-    remove_file("sem/2027-01-07/sent/{codec.hex(sha256.sha256("ann@example.org"))}.json")
-    write_file("sem/2027-01-06/exposures.csv", exposures_csv.replace("600", "500"))
+    remove_file(record_path("ann@example.org", "2027A/2027-01-07"))
+    write_file("2027A/2027-01-06/exposures.csv", exposures_csv.replace("600", "500"))
     warning: Text = if copied.is_empty() {
       ""
     } else {

@@ -1,60 +1,21 @@
 // These tests run the real main on a simulated machine, which has the example night in night/.
-import codec
-import sha256
 import tasks
 import unicode
 import server/scenarios {
   CommandResult, read_file, remove_file, run_command, write_file, checkpoint, mail_relay_address,
-  set_peer, set_disk_fault, start_command, wait, Checkpoint, PeerResponse,
+  set_peer, set_disk_fault, start_command, wait, PeerResponse,
 }
 import ./closures
 import ./exposures
+import ./helpers {
+  ann_text, closures_csv, command, correct, everyone, example_files, expect_refused, exposures_csv,
+  mail_counts, mail_to, record_path, refusal, schedule_csv, summary_text, with_night,
+}
 import ./schedule
 
-const schedule_csv: [u8] = embed "../example/schedule.csv"
-const exposures_csv: [u8] = embed "../example/exposures.csv"
-const closures_csv: [u8] = embed "../example/closures.csv"
-const summary_text: [u8] = embed "../test/expected/summary.txt"
-const ann_text: [u8] = embed "../test/expected/ann.txt"
 const far_east_text: [u8] = embed "../test/expected/far_east.txt"
 const far_west_text: [u8] = embed "../test/expected/far_west.txt"
 const standards_text: [u8] = embed "../test/expected/standards.txt"
-const command = "night --night 2027-01-06 --from night@example.org --director dir@example.org"
-
-fn example_files() -> List<(Str, [u8])> {
-  [
-    ("night/schedule.csv", schedule_csv),
-    ("night/exposures.csv", exposures_csv),
-    ("night/closures.csv", closures_csv),
-  ]
-}
-
-fn with_night(scene: fn()) {
-  settings: [Str] = ["SMTP={mail_relay_address("smtp")}"]
-  scenarios.run(main, autostart: false, settings: settings, files: example_files(), scene)
-}
-
-fn correct(name: Str, wrong: Str, right: Str) {
-  text = read_file("night/{name}") else panic("the night has that file")
-  expect text.contains(wrong)
-  write_file("night/{name}", text.replace(wrong, right))
-}
-
-fn refusal(message: Str) -> CommandResult {
-  CommandResult { exit_code: 2, stderr: "night-report: {message}\n" }
-}
-
-const everyone: List<Text> = ["dir@example.org", "ann@example.org", "bo@example.org"]
-
-// The text of each mail that the relay has taken for this person.
-fn mail_to(since: Checkpoint, address: Str) -> List<Text> {
-  since.outgoing_calls("MAIL {address}").map(call => call.body.replace("\r\n", "\n"))
-}
-
-// How many mails the director, Ann and Bo have each had.
-fn mail_counts(since: Checkpoint) -> List<Int> {
-  everyone.map(address => mail_to(since, address).size)
-}
 
 test "each person is mailed once, and the summary is printed" with scenarios {
   with_night(() => {
@@ -70,8 +31,8 @@ test "each person is mailed once, and the summary is printed" with scenarios {
       == ["dir@example.org", "Ann Okafor <ann@example.org>", "Bo Lindqvist <bo@example.org>"]
     expect since.outgoing_calls("MAIL").all(call => call.header("from") == "night@example.org")
     expect mail_counts(since) == [1, 1, 1]
-    expect mail_to(since, "ann@example.org") == [ann_text.utf8_lossy()]
-    expect mail_to(since, "dir@example.org")[0].ends_with(summary)
+    expect mail_to(since, "ann") == [ann_text.utf8_lossy()]
+    expect mail_to(since, "dir")[0].ends_with(summary)
   })
 }
 
@@ -82,8 +43,8 @@ test "one address in two spellings gets one message, with both proposals" with s
       ("zoë@müller.de", "zoë@xn--mller-kva.de"),
       ("νικος.π@example.org", "ΝΙΚΟΣ.Π@example.org"),
     )
-    correct("schedule.csv", "ann@example.org", first)
-    correct("schedule.csv", "Ann@example.org", second)
+    correct("night/schedule.csv", "ann@example.org", first)
+    correct("night/schedule.csv", "Ann@example.org", second)
     printed = run_command("{command} --dry-run").stdout
     expect printed.lines().count(line => line.starts_with("To: ")) == 3
     expect printed.contains(ann_text.utf8_lossy())
@@ -96,7 +57,8 @@ test "a relay that's down is reported for each person" with scenarios {
     result = run_command(command)
     expect result.exit_code == 1
     reason = "the relay isn't accepting mail right now (at connect: connection refused)"
-    expect result.stderr == everyone.map(to => "night-report: {to}: not sent: {reason}\n").join("")
+    expect result.stderr
+      == everyone.map(name => "night-report: {name}@example.org: not sent: {reason}\n").join("")
   })
 }
 
@@ -137,12 +99,12 @@ test "a correction goes to just the people it affects, and says what changed" wi
   with_night(() => {
     expect run_command(command).exit_code == 0
     since = checkpoint()
-    correct("exposures.csv", "60,arc", "50,arc")
+    correct("night/exposures.csv", "60,arc", "50,arc")
     result = run_command(command)
     expect result.exit_code == 0
     expect mail_counts(since) == [1, 1, 0]
 
-    expect mail_to(since, "ann@example.org")[0].starts_with("""
+    expect mail_to(since, "ann")[0].starts_with("""
       Corrected observing report for the night of 2027-01-06 (version 2)
 
       What changed since version 1:
@@ -155,7 +117,7 @@ test "a correction goes to just the people it affects, and says what changed" wi
       """)
 
     change = "- Proposals, in seconds: P3: Calibration was 60, now 50; Remaining was -60, now -50\n"
-    expect mail_to(since, "dir@example.org")[0].contains(change)
+    expect mail_to(since, "dir")[0].contains(change)
     expect result.stdout.contains(change)
   })
 }
@@ -163,19 +125,19 @@ test "a correction goes to just the people it affects, and says what changed" wi
 test "each correction is the next version, even after one that wasn't confirmed" with scenarios {
   with_night(() => {
     expect run_command(command).exit_code == 0
-    correct("exposures.csv", "60,arc", "50,arc")
+    correct("night/exposures.csv", "60,arc", "50,arc")
     is_confirmed = each(true, false)
     if not is_confirmed { set_peer("smtp", :drop) }
     expect run_command(command).exit_code == if is_confirmed { 0 } else { 1 }
 
     set_peer("smtp", :ok)
     since = checkpoint()
-    correct("exposures.csv", "50,arc", "40,arc")
+    correct("night/exposures.csv", "50,arc", "40,arc")
     result = run_command(command)
     expect result.exit_code == 0
     expect result.stdout.contains("What changed for ann@example.org:\n  - Time for P3: ")
     expect mail_counts(since) == [1, 1, 0]
-    expect mail_to(since, "ann@example.org")[0].starts_with("""
+    expect mail_to(since, "ann")[0].starts_with("""
       Corrected observing report for the night of 2027-01-06 (version 3)
 
       What changed since version 2:
@@ -187,32 +149,32 @@ test "each correction is the next version, even after one that wasn't confirmed"
 test "what an unconfirmed correction changed isn't lost to the next one" with scenarios {
   with_night(() => {
     expect run_command(command).exit_code == 0
-    correct("exposures.csv", "60,arc", "50,arc")
+    correct("night/exposures.csv", "60,arc", "50,arc")
     set_peer("smtp", :drop)
     expect run_command(command).exit_code == 1
 
     set_peer("smtp", :ok)
     since = checkpoint()
-    correct("exposures.csv", "100,flat", "90,flat")
+    correct("night/exposures.csv", "100,flat", "90,flat")
     expect run_command(command).exit_code == 0
-    expect mail_to(since, "ann@example.org")[0].contains("e1: Duration was 100, now 90;")
-    expect mail_to(since, "ann@example.org")[0].contains("e6: Duration was 60, now 50;")
+    expect mail_to(since, "ann")[0].contains("e1: Duration was 100, now 90;")
+    expect mail_to(since, "ann")[0].contains("e6: Duration was 60, now 50;")
   })
 }
 
 test "a correction that undoes an unconfirmed one says so to whoever missed that" with scenarios {
   with_night(() => {
     expect run_command(command).exit_code == 0
-    correct("exposures.csv", "60,arc", "50,arc")
+    correct("night/exposures.csv", "60,arc", "50,arc")
     set_peer("smtp", :drop)
     expect run_command(command).exit_code == 1
     expect run_command("{command} --resend ann@example.org").exit_code == 1
 
     set_peer("smtp", :ok)
     since = checkpoint()
-    correct("exposures.csv", "50,arc", "60,arc")
+    correct("night/exposures.csv", "50,arc", "60,arc")
     expect run_command(command).exit_code == 0
-    expect mail_to(since, "ann@example.org")[0].contains("""
+    expect mail_to(since, "ann")[0].contains("""
       Your share was 50, now 60
 
       What changed since version 1, if that's the last that reached you:
@@ -227,10 +189,10 @@ test "a correction to one proposal reaches another whose share it moves" with sc
   with_night(() => {
     expect run_command(command).exit_code == 0
     since = checkpoint()
-    correct("closures.csv", "2027-01-06T23:30:00Z", "2027-01-06T23:50:00Z")
+    correct("night/closures.csv", "2027-01-06T23:30:00Z", "2027-01-06T23:50:00Z")
     expect run_command(command).exit_code == 0
-    expect mail_to(since, "ann@example.org")[0].contains("e1: Your share was 67, now 50\n")
-    expect mail_to(since, "bo@example.org")[0].contains("e5: Class was lost, now science;")
+    expect mail_to(since, "ann")[0].contains("e1: Your share was 67, now 50\n")
+    expect mail_to(since, "bo")[0].contains("e5: Class was lost, now science;")
   })
 }
 
@@ -238,29 +200,26 @@ test "someone who was mailed by mistake is told so, once" with scenarios {
   with_night(() => {
     expect run_command(command).exit_code == 0
     since = checkpoint()
-    correct("schedule.csv", "bo@example.org", "lindqvist@example.org")
+    correct("night/schedule.csv", "bo@example.org", "lindqvist@example.org")
     for _ in 0..2 { expect run_command(command).exit_code == 0 }
 
     expect mail_counts(since) == [1, 0, 1]
-    expect mail_to(since, "bo@example.org")[0] == """
+    expect mail_to(since, "bo")[0] == """
       Corrected observing report for the night of 2027-01-06 (version 2)
 
       Your earlier report is withdrawn. As corrected, this night has nothing for you.
 
       """
-    expect mail_to(since, "lindqvist@example.org").map(text => text.starts_with("Observing report"))
-      == [true]
+    expect mail_to(since, "lindqvist").map(text => text.starts_with("Observing report")) == [true]
   })
 }
-
-fn record_path(key: Str) -> Text { "night/sent/{codec.hex(sha256.sha256(key))}.json" }
 
 test "a withdrawal that's refused for good is retried until the file that's named is removed"
     with scenarios {
   with_night(() => {
-    correct("schedule.csv", "bo@example.org", "ob@example.org")
+    correct("night/schedule.csv", "bo@example.org", "ob@example.org")
     expect run_command(command).exit_code == 0
-    correct("schedule.csv", "ob@example.org", "bo@example.org")
+    correct("night/schedule.csv", "ob@example.org", "bo@example.org")
     set_peer("smtp", :status(451))
     expect not run_command(command).stderr.contains("sent/")
 
@@ -283,7 +242,7 @@ test "a withdrawal that's refused for good is retried until the file that's name
     since = checkpoint()
     expect run_command(command).exit_code == 0
     expect mail_counts(since) == [1, 0, 1]
-    expect mail_to(since, "ob@example.org").is_empty()
+    expect mail_to(since, "ob").is_empty()
   })
 }
 
@@ -293,14 +252,14 @@ test "a replaced director loses the summary, and keeps any report of their own" 
     since = checkpoint()
     expect run_command(command.replace("dir@", "ann@")).exit_code == 0
     expect mail_counts(since) == [1, 1, 0]
-    expect mail_to(since, "dir@example.org")[0].contains("Your earlier report is withdrawn.")
-    expect mail_to(since, "ann@example.org")[0].contains(summary_text.utf8_lossy())
+    expect mail_to(since, "dir")[0].contains("Your earlier report is withdrawn.")
+    expect mail_to(since, "ann")[0].contains(summary_text.utf8_lossy())
 
     expect run_command(command.replace("dir@", "new@")).exit_code == 0
     expect mail_counts(since) == [1, 2, 0]
-    expect mail_to(since, "new@example.org")[0].ends_with(summary_text.utf8_lossy())
+    expect mail_to(since, "new")[0].ends_with(summary_text.utf8_lossy())
     (_, some(own_report)) = ann_text.utf8_lossy().cut('\n') else panic("it has a subject line")
-    expect mail_to(since, "ann@example.org")[1] == """
+    expect mail_to(since, "ann")[1] == """
       Corrected observing report for the night of 2027-01-06 (version 3)
 
       What changed since version 2:
@@ -317,7 +276,7 @@ test "a replaced director loses the summary, and keeps any report of their own" 
 test "whatever fails, a correction isn't mailed twice, or missed without a warning" with scenarios {
   with_night(() => {
     expect run_command(command).exit_code == 0
-    correct("exposures.csv", "100,flat", "90,flat")
+    correct("night/exposures.csv", "100,flat", "90,flat")
     expect_one_mail_despite_faults()
   })
 }
@@ -330,7 +289,7 @@ test "a rerun sends what the relay didn't take" with scenarios {
     since = checkpoint()
     expect run_command(command).exit_code == 0
     expect mail_counts(since) == [1, 1, 1]
-    expect mail_to(since, "ann@example.org") == [ann_text.utf8_lossy()]
+    expect mail_to(since, "ann") == [ann_text.utf8_lossy()]
   })
 }
 
@@ -347,11 +306,11 @@ test "a message that the relay never confirmed is only sent again on request" wi
     expect mail_counts(since) == [0, 0, 0]
 
     expect run_command("{command} --resend Ann@example.org").exit_code == 1
-    expect mail_to(since, "ann@example.org") == [ann_text.utf8_lossy()]
+    expect mail_to(since, "ann") == [ann_text.utf8_lossy()]
     expect mail_counts(since) == [0, 1, 0]
 
     // Ann's is confirmed by now, so she doesn't get it again.
-    resend_all = everyone.map(address => "--resend {address}").join(" ")
+    resend_all = everyone.map(name => "--resend {name}@example.org").join(" ")
     expect run_command("{command} {resend_all}").exit_code == 0
     expect mail_counts(since) == [1, 1, 1]
   })
@@ -394,13 +353,13 @@ fn Run.facts_for(self, person: Person) -> List<Text> {
 
 fn Run.prepare(self) {
   for (path, contents) in example_files() { write_file(path, contents) }
-  if @is_flat_cut { correct("exposures.csv", "100,flat", "90,flat") }
-  if @is_arc_cut { correct("exposures.csv", "60,arc", "50,arc") }
-  correct("schedule.csv", "bo@example.org", @holder_of_p2.address())
-  correct("schedule.csv", "\n", ",\n")
-  correct("schedule.csv", "allocation,", "allocation,copy_to")
+  if @is_flat_cut { correct("night/exposures.csv", "100,flat", "90,flat") }
+  if @is_arc_cut { correct("night/exposures.csv", "60,arc", "50,arc") }
+  correct("night/schedule.csv", "bo@example.org", @holder_of_p2.address())
+  correct("night/schedule.csv", "\n", ",\n")
+  correct("night/schedule.csv", "allocation,", "allocation,copy_to")
   copy_to = @observers_of_p2.map(observer => observer?.address() else "").join(";")
-  correct("schedule.csv", "7200,", "7200,{copy_to}")
+  correct("night/schedule.csv", "7200,", "7200,{copy_to}")
   response: PeerResponse = match @relay {
     :working => :ok
     :never_confirms => :drop
@@ -476,7 +435,7 @@ test "any series of corrections and reruns matches a model of each inbox" (runs:
       result = run_command(arguments)
       var is_any_refused = false, refused_withdrawals = 0
       for person in Person.all {
-        texts = mail_to(since, person.address())
+        texts = mail_to(since, person.name)
         told = owed(run, person, model.get(person)) else {
           expect texts.is_empty()
           continue
@@ -543,10 +502,10 @@ test "a run that waits for another reads the logs as they are when its turn come
     wait(1s)
     second = start_command(command)
     wait(1s)
-    correct("exposures.csv", "60,arc", "50,arc")
+    correct("night/exposures.csv", "60,arc", "50,arc")
     expect first.wait_for_exit(1m) == 0 and second.wait_for_exit(1m) == 0
     expect mail_counts(since) == [2, 2, 1]
-    expect mail_to(since, "ann@example.org")[1].contains("e6: Duration was 60, now 50;")
+    expect mail_to(since, "ann")[1].contains("e6: Duration was 60, now 50;")
   })
 }
 
@@ -568,9 +527,10 @@ fn expect_one_mail_despite_faults() {
   since = checkpoint()
   _ = simulate(() => run_command(command))
   rerun = run_command(command)
-  for address in everyone {
-    count = mail_to(since, address).size
-    expect count == 1 or (count == 0 and rerun.stderr.contains("{address}: may have been sent"))
+  for name in everyone {
+    count = mail_to(since, name).size
+    expect count == 1
+      or (count == 0 and rerun.stderr.contains("{name}@example.org: may have been sent"))
   }
 
   expect rerun.exit_code == if rerun.stderr.is_empty() { 0 } else { 1 }
@@ -602,12 +562,9 @@ test "a damaged record stops the run before any mail" with scenarios {
 test "a record under another name stops the run before any mail" with scenarios {
   with_night(() => {
     expect run_command(command).exit_code == 0
-    name = "{codec.hex(sha256.sha256("ann@example.org"))}.json"
-    write_file(
-      "night/sent/copy.json",
-      read_file("night/sent/{name}") else panic("Ann has a record"),
-    )
-    correct("exposures.csv", "100,flat", "90,flat")
+    record = read_file(record_path("ann@example.org")) else panic("Ann has a record")
+    write_file("night/sent/copy.json", record)
+    correct("night/exposures.csv", "100,flat", "90,flat")
     since = checkpoint()
     expect run_command(command) == refusal("sent/copy.json is damaged: it has been renamed")
     expect mail_counts(since) == [0, 0, 0]
@@ -616,8 +573,8 @@ test "a record under another name stops the run before any mail" with scenarios 
 
 test "a record that an earlier release named by another key still counts" with scenarios {
   with_night(() => {
-    correct("schedule.csv", "bo@example.org", "zoë@müller.de")
-    former = "night/sent/{codec.hex(sha256.sha256("zoë@müller.de"))}.json"
+    correct("night/schedule.csv", "bo@example.org", "zoë@müller.de")
+    former = record_path("zoë@müller.de")
     write_file(
       former,
       `{"to":"zoë@müller.de","is_confirmed":true,"message":`
@@ -625,7 +582,7 @@ test "a record that an earlier release named by another key still counts" with s
     )
     expect run_command("{command} --dry-run").stdout.contains("(version 5)")
 
-    current = "night/sent/{codec.hex(sha256.sha256("zoë@xn--mller-kva.de"))}.json"
+    current = record_path("zoë@xn--mller-kva.de")
     write_file(current, (read_file(former) else panic("it was written")).replace(":4,", ":5,"))
     expect run_command("{command} --dry-run").stdout.contains("(version 6)")
   })
@@ -645,7 +602,7 @@ test "a login is only used for the relay that it names" with scenarios {
   is_for_relay = each(true, false)
   host = if is_for_relay { relay.cut(':').0 } else { "elsewhere.example" }
   settings: [Str] = ["SMTP={relay}", "SMTP_LOGIN=night:secret@{host}"]
-  scenarios.run(main, autostart: false, settings: settings, files: example_files(), () => {
+  with_night(settings, () => {
     since = checkpoint()
     expect run_command(command).exit_code == if is_for_relay { 0 } else { 2 }
     expect mail_counts(since) == if is_for_relay { [1, 1, 1] } else { [0, 0, 0] }
@@ -654,23 +611,17 @@ test "a login is only used for the relay that it names" with scenarios {
 
 test "the relay has to be named" with scenarios {
   setting = each("OTHER=1", "SMTP=", "SMTP=log")
-  scenarios.run(main, autostart: false, settings: [setting], files: example_files(), () => {
+  with_night([setting], () => {
     expect run_command(command)
       == refusal("set SMTP to the relay's HOST:PORT, or use --dry-run to see the messages")
   })
 }
 
 test "a relay with no port gets advice that works" with scenarios {
-  scenarios.run(
-    main,
-    autostart: false,
-    settings: ["SMTP=localhost"],
-    files: example_files(),
-    () => {
-      expect run_command(command)
-        == refusal("set SMTP to the relay's HOST:PORT, or use --dry-run to see the messages")
-    },
-  )
+  with_night(["SMTP=localhost"], () => {
+    expect run_command(command)
+      == refusal("set SMTP to the relay's HOST:PORT, or use --dry-run to see the messages")
+  })
 }
 
 test "each mistake in the relay's settings is explained in the command's own terms" with scenarios {
@@ -681,7 +632,7 @@ test "each mistake in the relay's settings is explained in the command's own ter
   if is_valid and login.is_empty() { return }
 
   settings: [Str] = ["SMTP={relay}", "SMTP_LOGIN={login}"]
-  scenarios.run(main, autostart: false, settings: settings, files: example_files(), () => {
+  with_night(settings, () => {
     expect run_command(if no_tls { "{command} --no-tls" } else { command })
       == refusal(match (is_valid, no_tls) {
         (false, false) => "set SMTP to the relay's HOST:PORT, or use --dry-run to see the messages"
@@ -720,27 +671,19 @@ test "a dry run says who is up to date, and doesn't use up a correction" with sc
         """,
     }
 
-    correct("exposures.csv", "60,arc", "50,arc")
+    correct("night/exposures.csv", "60,arc", "50,arc")
     printed = run_command("{command} --dry-run").stdout
     expect run_command(command).exit_code == 0
     expect mail_counts(since) == [1, 1, 0]
-    expect printed.contains("To: ann@example.org\n{mail_to(since, "ann@example.org")[0]}")
+    expect printed.contains("To: ann@example.org\n{mail_to(since, "ann")[0]}")
   })
 }
 
 test "a mistake in a log is reported with its file and line" with scenarios {
   with_night(() => {
-    correct("exposures.csv", "P3", "P9")
+    correct("night/exposures.csv", "P3", "P9")
     expect run_command(command) == refusal("exposures.csv, line 8: P9 isn't in the schedule")
   })
-}
-
-// The night is refused in a dry run and in a real one, and nobody is mailed.
-fn expect_refused(arguments: Str, message: Str) {
-  since = checkpoint()
-  expect run_command("{arguments} --dry-run") == refusal(message)
-  expect run_command(arguments) == refusal(message)
-  expect mail_counts(since) == [0, 0, 0]
 }
 
 const line_break = "a cell has a line break, or a quote isn't closed. Look for a stray quote"
@@ -777,7 +720,7 @@ test "ditto marks in a column that's ignored don't swallow an exposure" with sce
 
 test "punctuation that isn't ASCII is no part of an investigator's address" with scenarios {
   with_night(() => {
-    correct("schedule.csv", "bo@", "金，bo@")
+    correct("night/schedule.csv", "bo@", "金，bo@")
     expect_refused(command, "schedule.csv, line 3: email must be one address")
   })
 }
@@ -797,14 +740,14 @@ fn outside(date: Str) -> Text { "is outside the 48 hours from 00:00 UTC on --nig
 
 test "a closure in the wrong year is refused" with scenarios {
   with_night(() => {
-    correct("closures.csv", "2027-01-06T23:30:00Z,2027", "2026-01-06T23:30:00Z,2026")
+    correct("night/closures.csv", "2027-01-06T23:30:00Z,2027", "2026-01-06T23:30:00Z,2026")
     expect_refused(command, "closures.csv, line 2: 2026-01-06T23:30:00Z {outside("2027-01-06")}")
   })
 }
 
 test "a closure that's left on the day before is refused" with scenarios {
   with_night(() => {
-    correct("closures.csv", "07T00:15:00Z,2027-01-07", "06T00:15:00Z,2027-01-06")
+    correct("night/closures.csv", "07T00:15:00Z,2027-01-07", "06T00:15:00Z,2027-01-06")
     expect_refused(
       command,
       "the night is longer than 24 hours, from 2027-01-06T00:15:00Z (closures.csv, line 3)"
@@ -852,14 +795,14 @@ test "a night may begin at 00:00 UTC and last 24 hours, and no longer" with scen
     expect run_command("{command} --dry-run")
       == CommandResult { stdout: far_east_text.utf8_lossy() }
 
-    correct("exposures.csv", "600,dark", "601,dark")
+    correct("night/exposures.csv", "600,dark", "601,dark")
     expect_refused(
       command,
       "the night is longer than 24 hours, from 2027-01-06T00:00:00Z (exposures.csv, line 2)"
         + " to 2027-01-07T00:00:01Z (exposures.csv, line 4)",
     )
 
-    correct("exposures.csv", "13:00:00+", "12:59:59+")
+    correct("night/exposures.csv", "13:00:00+", "12:59:59+")
     expect_refused(command, "exposures.csv, line 2: 2027-01-05T23:59:59Z {outside("2027-01-06")}")
   })
 }
@@ -890,15 +833,15 @@ test "a night may end at 00:00 UTC two days later, and no later" with scenarios 
     expect run_command("{command} --dry-run")
       == CommandResult { stdout: far_west_text.utf8_lossy() }
 
-    correct("closures.csv", "14:00:00", "14:00:01")
+    correct("night/closures.csv", "14:00:00", "14:00:01")
     expect_refused(command, "closures.csv, line 2: 2027-01-08T00:00:01Z {outside("2027-01-06")}")
   })
 }
 
 test "a mistake in any file is reported before a time that's outside the night" with scenarios {
   with_night(() => {
-    correct("schedule.csv", "CAM,2027-01-06T22", "CAM,2026-01-06T22")
-    correct("closures.csv", "humidity", "")
+    correct("night/schedule.csv", "CAM,2027-01-06T22", "CAM,2026-01-06T22")
+    correct("night/closures.csv", "humidity", "")
     expect_refused(command, "closures.csv, line 3: reason is blank")
   })
 }
@@ -916,11 +859,11 @@ test "files with no rows pass for any night" with scenarios {
 test "a standard star that was taken with the dome shut is in no investigator's report"
     with scenarios {
   with_night(() => {
-    correct("exposures.csv", "e7,", "e8,2027-01-07T00:10:00Z,300,standard,SPEC,red,\ne7,")
+    correct("night/exposures.csv", "e7,", "e8,2027-01-07T00:10:00Z,300,standard,SPEC,red,\ne7,")
     since = checkpoint()
     expect run_command(command).exit_code == 0
-    expect mail_to(since, "ann@example.org") == [ann_text.utf8_lossy()]
-    expect mail_to(since, "dir@example.org")[0].contains(
+    expect mail_to(since, "ann") == [ann_text.utf8_lossy()]
+    expect mail_to(since, "dir")[0].contains(
       "e8     2027-01-07T00:10:00Z  SPEC        red    standard       300  the observatory\n"
     )
   })
@@ -966,8 +909,8 @@ test "the observatory pays for a standard star only if it lasts and is wholly in
 test "no kind of space around a cell changes who pays" with scenarios {
   with_night(() => {
     space = each(" ", "\u{a0}", "\u{202f}", "\u{3000}", "\u{200b}", "\u{feff}")
-    correct("exposures.csv", "flat,CAM,r,", "flat,CAM,r{space},")
-    correct("exposures.csv", "arc,SPEC", "arc,{space}SPEC")
+    correct("night/exposures.csv", "flat,CAM,r,", "flat,CAM,r{space},")
+    correct("night/exposures.csv", "arc,SPEC", "arc,{space}SPEC")
     expect run_command(command).stdout.starts_with(summary_text)
   })
 }

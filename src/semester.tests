@@ -1,38 +1,27 @@
 // These tests run the real main on a simulated machine, which has the example semester in 2027A/.
 import tasks
 import server/scenarios {
-  CommandResult, read_file, remove_file, run_command, write_file, checkpoint, mail_relay_address,
-  set_peer, start_command, wait, Checkpoint,
+  CommandResult, read_file, remove_file, run_command, write_file, checkpoint, set_peer,
+  start_command, wait, Checkpoint,
 }
-import ./main
+import ./helpers {
+  correct, expect_refused, january, mail_counts, mail_to, semester_command, with_files,
+}
 
 const example: [(Str, [u8])] = embed "../example-semester/"
 const ninth_text: [u8] = embed "../test/expected/semester_9.txt"
 const sixth_text: [u8] = embed "../test/expected/semester_6.txt"
 const corrected_seventh_text: [u8] = embed "../test/expected/semester_7_corrected.txt"
+const people: List<Text> = ["dir", "ann", "bo", "cy"]
 
 fn with_semester(scene: fn()) {
-  settings: [Str] = ["SMTP={mail_relay_address("smtp")}"]
-  scenarios.run(main.main, autostart: false, settings: settings, () => {
+  with_files([], () => {
     for (name, contents) in example {
       if name.ends_with(".csv") { write_file("2027A/{name}", contents) }
     }
 
     scene()
   })
-}
-
-// The arguments that report this night of January.
-fn command(day: Int) -> Text {
-  "2027A --semester --night {january(day)} --from night@example.org --director dir@example.org"
-}
-
-fn january(day: Int) -> Text { "2027-01-{day.zero_pad(2)}" }
-
-fn correct(name: Str, wrong: Str, right: Str) {
-  text = read_file("2027A/{name}") else panic("the semester has that file")
-  expect text.contains(wrong)
-  write_file("2027A/{name}", text.replace(wrong, right))
 }
 
 fn write_empty_night(day: Int) {
@@ -42,32 +31,19 @@ fn write_empty_night(day: Int) {
   write_file("{folder}/closures.csv", "start,end,reason\n")
 }
 
-// The text of each mail that the relay has taken for this person.
-fn mail_to(since: Checkpoint, name: Str) -> List<Text> {
-  since.outgoing_calls("MAIL {name}@example.org").map(call => call.body.replace("\r\n", "\n"))
-}
-
-// The night is refused in a dry run and in a real one, and nobody is mailed.
-fn expect_refused(day: Int, message: Str) {
-  since = checkpoint()
-  refusal = CommandResult { exit_code: 2, stderr: "night-report: {message}\n" }
-  expect run_command("{command(day)} --dry-run") == refusal
-  expect run_command(command(day)) == refusal
-  expect since.outgoing_calls("MAIL").is_empty()
-}
-
 test "a night's allocations are what the earlier nights left, mailed or not" with scenarios {
   with_semester(() => {
     since = checkpoint()
-    expect run_command(command(9)).exit_code == 0
-    expect ["dir", "ann", "bo", "cy"].map(name => mail_to(since, name).size) == [1, 1, 0, 1]
+    expect run_command(semester_command(9)).exit_code == 0
+    expect mail_counts(since, people) == [1, 1, 0, 1]
     expect mail_to(since, "ann")[0].contains("Allocation before this night    30533  8:28:53\n")
     expect mail_to(since, "cy")[0].contains("Allocation before this night      467  0:07:47\n")
   })
 }
 
 fn expect_preview(day: Int, text: [u8]) {
-  expect run_command("{command(day)} --dry-run") == CommandResult { stdout: text.utf8_lossy() }
+  expect run_command("{semester_command(day)} --dry-run")
+    == CommandResult { stdout: text.utf8_lossy() }
 }
 
 test "the reports have the semester's tables, and other files change nothing" with scenarios {
@@ -77,7 +53,7 @@ test "the reports have the semester's tables, and other files change nothing" wi
     expect_preview(9, ninth_text)
 
     since = checkpoint()
-    result = run_command(command(9))
+    result = run_command(semester_command(9))
     expect result.stdout.contains("\nThe semester so far, in seconds\n")
     expect ["dir", "ann", "cy"]
         .map(name => "To: {name}@example.org\n{mail_to(since, name)[0]}\n")
@@ -88,10 +64,10 @@ test "the reports have the semester's tables, and other files change nothing" wi
 
 test "no later night or grant changes a night's reports" with scenarios {
   with_semester(() => {
-    correct("2027-01-09/exposures.csv", "flat", "flta")
+    correct("2027A/2027-01-09/exposures.csv", "flat", "flta")
     expect_preview(6, sixth_text)
     correct(
-      "grants.csv",
+      "2027A/grants.csv",
       "P4,",
       "P1,2027-01-07,{Int.max_value()}\nP1,9999-12-31,{Int.max_value()}\nP4,",
     )
@@ -102,19 +78,19 @@ test "no later night or grant changes a night's reports" with scenarios {
 
 test "an earlier night is charged from its logs as they now stand" with scenarios {
   with_semester(() => {
-    expect run_command(command(6)).exit_code == 0
-    correct("2027-01-06/closures.csv", "23:30", "22:50")
+    expect run_command(semester_command(6)).exit_code == 0
+    correct("2027A/2027-01-06/closures.csv", "23:30", "22:50")
     expect_preview(7, corrected_seventh_text)
   })
 }
 
 test "a correction says what changed in the semester's tables" with scenarios {
   with_semester(() => {
-    expect run_command(command(9)).exit_code == 0
-    correct("2027-01-07/exposures.csv", "600,science", "500,science")
+    expect run_command(semester_command(9)).exit_code == 0
+    correct("2027A/2027-01-07/exposures.csv", "600,science", "500,science")
     since = checkpoint()
-    expect run_command(command(9)).exit_code == 0
-    expect ["dir", "ann", "bo", "cy"].map(name => mail_to(since, name).size) == [1, 0, 0, 1]
+    expect run_command(semester_command(9)).exit_code == 0
+    expect mail_counts(since, people) == [1, 0, 0, 1]
     expect mail_to(since, "cy")[0].contains("""
         - Semester for P2, in seconds: 2027-01-07: Science was 600, now 500; Remaining was -533, now -433
         - Semester for P2, in seconds: 2027-01-09: Remaining was 150, now 250
@@ -130,31 +106,34 @@ test "a correction says what changed in the semester's tables" with scenarios {
 test "each night keeps its own record of what was sent" with scenarios {
   with_semester(() => {
     since = checkpoint()
-    for day in [6, 7, 9, 6, 7, 9] { expect run_command(command(day)).exit_code == 0 }
-    expect ["dir", "ann", "bo", "cy"].map(name => mail_to(since, name).size) == [3, 3, 2, 1]
+    for day in [6, 7, 9, 6, 7, 9] { expect run_command(semester_command(day)).exit_code == 0 }
+    expect mail_counts(since, people) == [3, 3, 2, 1]
 
     write_file("2027A/2027-01-07/sent/x.json", "\{")
-    expect run_command(command(7)).stderr
+    expect run_command(semester_command(7)).stderr
       .starts_with("night-report: subfolder 2027-01-07: sent/x.json is damaged: ")
-    expect run_command(command(9)).exit_code == 0
+    expect run_command(semester_command(9)).exit_code == 0
   })
 }
 
 test "a night needs a subfolder, and a file won't do" with scenarios {
   with_semester(() => {
-    expect_refused(8, "--night: there's no subfolder called 2027-01-08")
+    expect_refused(semester_command(8), "--night: there's no subfolder called 2027-01-08")
     write_file("2027A/2027-01-08", "")
-    expect_refused(8, "--night: there's no subfolder called 2027-01-08")
-    expect run_command(command(9)).exit_code == 0
+    expect_refused(semester_command(8), "--night: there's no subfolder called 2027-01-08")
+    expect run_command(semester_command(9)).exit_code == 0
   })
 }
 
 test "grants.csv has to be there, with no mistake even in a later grant" with scenarios {
   with_semester(() => {
-    correct("grants.csv", "9999", "lots")
-    expect_refused(6, "grants.csv, line 9: seconds must be a whole number of seconds")
+    correct("2027A/grants.csv", "9999", "lots")
+    expect_refused(
+      semester_command(6),
+      "grants.csv, line 9: seconds must be a whole number of seconds",
+    )
     remove_file("2027A/grants.csv")
-    expect_refused(6, "2027A/grants.csv: no such file or folder")
+    expect_refused(semester_command(6), "2027A/grants.csv: no such file or folder")
   })
 }
 
@@ -165,7 +144,7 @@ test "a note of two lines in grants.csv is refused" with scenarios {
       "proposal,date,seconds,note\nP1,2027-01-01,36000,\"first call\nranked A\"\n",
     )
     expect_refused(
-      6,
+      semester_command(6),
       "grants.csv, line 2: a cell has a line break, or a quote isn't closed. Look for a stray quote",
     )
   })
@@ -176,7 +155,7 @@ test "a subfolder that isn't named by a date is refused" with scenarios {
     name = each("2027-1-7", "2027-02-30", "2027-01-07 copy", "sent")
     write_file("2027A/{name}/closures.csv", "")
     expect_refused(
-      each(6, 9),
+      semester_command(each(6, 9)),
       "subfolder {name} isn't named by a date, such as 2027-01-06."
         + " If it isn't a night, move it out or begin its name with a dot",
     )
@@ -194,24 +173,25 @@ table Slip   | file: Str                  | right: Str         | wrong: Str     
 test "a mistake in this night or an earlier one is refused, with its subfolder" with scenarios {
   with_semester(() => {
     slip = each(Slip.all)
-    correct(slip.file, slip.right, slip.wrong)
-    if slip is :allocation { correct(slip.file, "Z\n", "Z,67\n") }
-    expect_refused(each(7, 9), "subfolder {slip.message}")
+    path = "2027A/{slip.file}"
+    correct(path, slip.right, slip.wrong)
+    if slip is :allocation { correct(path, "Z\n", "Z,67\n") }
+    expect_refused(semester_command(each(7, 9)), "subfolder {slip.message}")
   })
 }
 
 // In the example, the night of 6 January ends at 12:00:00 and the next begins then.
 test "nights may touch, and can't overlap by a second" with scenarios {
   with_semester(() => {
-    expect run_command("{command(9)} --dry-run").exit_code == 0
+    expect run_command("{semester_command(9)} --dry-run").exit_code == 0
     time = each("2027-01-07T11:59:00Z", "2027-01-07T11:59:59Z")
-    correct("2027-01-07/exposures.csv", "red,P3\n", "red,P3\ne4,{time},0,bias,SPEC,red,\n")
+    correct("2027A/2027-01-07/exposures.csv", "red,P3\n", "red,P3\ne4,{time},0,bias,SPEC,red,\n")
     expect_refused(
-      each(7, 9),
+      semester_command(each(7, 9)),
       "subfolder 2027-01-07: exposures.csv, line 5: {time} is before 2027-01-07T12:00:00Z"
         + " (2027-01-06/exposures.csv, line 5), so the two nights overlap",
     )
-    expect run_command(command(6)).exit_code == 0
+    expect run_command(semester_command(6)).exit_code == 0
   })
 }
 
@@ -223,10 +203,14 @@ test "a night that's wholly before an earlier one is refused" with scenarios {
       "2027A/2027-01-04/closures.csv",
       "start,end,reason\n2027-01-05T10:00:00Z,2027-01-05T11:00:00Z,ice",
     )
-    expect run_command("{command(6)} --dry-run").exit_code == 0
-    correct("2027-01-05/closures.csv", "\n", "\n2027-01-05T01:00:00Z,2027-01-05T02:00:00Z,ice")
+    expect run_command("{semester_command(6)} --dry-run").exit_code == 0
+    correct(
+      "2027A/2027-01-05/closures.csv",
+      "\n",
+      "\n2027-01-05T01:00:00Z,2027-01-05T02:00:00Z,ice",
+    )
     expect_refused(
-      6,
+      semester_command(6),
       "subfolder 2027-01-05: closures.csv, line 2: 2027-01-05T01:00:00Z is before"
         + " 2027-01-05T11:00:00Z (2027-01-04/closures.csv, line 2), so the two nights overlap",
     )
@@ -237,12 +221,12 @@ test "runs on one semester take turns, even for different nights" with scenarios
   with_semester(() => {
     since = checkpoint()
     set_peer("smtp", :slow(2s))
-    first = start_command(command(6))
+    first = start_command(semester_command(6))
     wait(1s)
-    second = start_command(command(7))
-    dry = start_command("{command(7)} --dry-run")
+    second = start_command(semester_command(7))
+    dry = start_command("{semester_command(7)} --dry-run")
     wait(1s)
-    correct("grants.csv", "P3,2027-01-07,7200", "P3,2027-01-07,7777")
+    correct("2027A/grants.csv", "P3,2027-01-07,7200", "P3,2027-01-07,7777")
     expect first.wait_for_exit(1m) == 0 and second.wait_for_exit(1m) == 0
     expect dry.wait_for_exit(1m) == 0 and not dry.stdout().contains("7200")
     expect since.outgoing_calls("MAIL").map(call => call.header("subject"))
@@ -253,17 +237,17 @@ test "runs on one semester take turns, even for different nights" with scenarios
 
 test "a night that's being mailed on its own is waited for, and then corrected" with scenarios {
   with_semester(() => {
-    name = "2027-01-07/schedule.csv"
-    correct(name, "end\n", "end,allocation\n")
-    correct(name, "Z\n", "Z,7200\n")
+    path = "2027A/2027-01-07/schedule.csv"
+    correct(path, "end\n", "end,allocation\n")
+    correct(path, "Z\n", "Z,7200\n")
     since = checkpoint()
     set_peer("smtp", :slow(2s))
-    alone = start_command(command(7).replace(" --semester", "/2027-01-07"))
+    alone = start_command(semester_command(7).replace(" --semester", "/2027-01-07"))
     wait(1s)
-    correct(name, ",allocation", "")
-    correct(name, ",7200", "")
-    expect run_command(command(7)).exit_code == 0 and alone.wait_for_exit(1m) == 0
-    expect ["dir", "ann", "bo"].map(person => mail_to(since, person).size) == [2, 2, 2]
+    correct(path, ",allocation", "")
+    correct(path, ",7200", "")
+    expect run_command(semester_command(7)).exit_code == 0 and alone.wait_for_exit(1m) == 0
+    expect mail_counts(since) == [2, 2, 2]
     expect mail_to(since, "ann")[1]
       .contains("What changed since version 1:\n  - Semester for P3, in seconds: added\n\n")
   })
@@ -272,9 +256,10 @@ test "a night that's being mailed on its own is waited for, and then corrected" 
 test "several runs at once mail each person once for each night" with scenarios {
   with_semester(() => {
     since = checkpoint()
-    results = simulate(only: [], () => tasks.map([9, 7, 9], day => run_command(command(day))))
+    results =
+      simulate(only: [], () => tasks.map([9, 7, 9], day => run_command(semester_command(day))))
     expect results.all(result => result.exit_code == 0)
-    expect ["dir", "ann", "bo", "cy"].map(name => mail_to(since, name).size) == [2, 2, 1, 1]
+    expect mail_counts(since, people) == [2, 2, 1, 1]
   })
 }
 
@@ -288,7 +273,7 @@ fn mail_nights(days: [Int]) {
 
 // A dry run and a real one both succeed, and give just these warnings.
 fn expect_warnings(day: Int, warnings: Str) {
-  for arguments in ["{command(day)} --dry-run", command(day)] {
+  for arguments in ["{semester_command(day)} --dry-run", semester_command(day)] {
     result = run_command(arguments)
     expect (result.exit_code, result.stderr) == (0, warnings)
   }
@@ -298,7 +283,7 @@ test "just the latest night to have mailed a wrong figure is named, until it's r
     with scenarios {
   with_semester(() => {
     mail_nights([6, 7, 9])
-    correct("2027-01-06/closures.csv", "23:30", "22:50")
+    correct("2027A/2027-01-06/closures.csv", "23:30", "22:50")
     since = checkpoint()
     for day in [6, 7] { expect_warnings(day, rerun(9, "P1, P2")) }
     expect mail_to(since, "cy").is_empty()
@@ -310,9 +295,9 @@ test "just the latest night to have mailed a wrong figure is named, until it's r
 test "a night is named for its investigator, though a later summary has the figure" with scenarios {
   with_semester(() => {
     mail_nights([6, 7, 9])
-    correct("grants.csv", "7200", "7000")
+    correct("2027A/grants.csv", "7200", "7000")
     expect_warnings(6, rerun(7, "P3"))
-    correct("grants.csv", "36000", "35000")
+    correct("2027A/grants.csv", "36000", "35000")
     expect_warnings(6, rerun(7, "P3") + rerun(9, "P1"))
   })
 }
@@ -320,9 +305,9 @@ test "a night is named for its investigator, though a later summary has the figu
 test "a night isn't named if its figures are right again, or if it mailed nothing" with scenarios {
   with_semester(() => {
     mail_nights([6, 7])
-    correct("grants.csv", "P2,2027-01-06,1000", "P2,2027-01-06,900")
+    correct("2027A/grants.csv", "P2,2027-01-06,1000", "P2,2027-01-06,900")
     expect_warnings(6, rerun(7, "P2"))
-    correct("grants.csv", "P4,", "P2,2027-01-07,100\nP4,")
+    correct("2027A/grants.csv", "P4,", "P2,2027-01-07,100\nP4,")
     expect_warnings(6, "")
   })
 }
@@ -332,10 +317,10 @@ test "an unconfirmed message counts as mailed, and a refused one doesn't" with s
     mail_nights([6, 7])
     is_refused = each(true, false)
     if is_refused { set_peer("smtp", :status(550)) } else { set_peer("smtp", :drop) }
-    expect run_command(command(9)).exit_code == 1
+    expect run_command(semester_command(9)).exit_code == 1
 
-    correct("grants.csv", "P2,2027-01-06,1000", "P2,2027-01-06,900")
-    result = run_command(command(6))
+    correct("2027A/grants.csv", "P2,2027-01-06,1000", "P2,2027-01-06,900")
+    result = run_command(semester_command(6))
     expect result.exit_code == 1
     expect result.stderr.ends_with(rerun(if is_refused { 7 } else { 9 }, "P2"))
     expect result.stderr.count("rerun --night") == 1
@@ -345,7 +330,7 @@ test "an unconfirmed message counts as mailed, and a refused one doesn't" with s
 test "once a night has withdrawn a figure, the one before it is the latest again" with scenarios {
   with_semester(() => {
     mail_nights([6, 7, 9])
-    correct("grants.csv", "P2,2027-01-06,1000", "P2,2027-01-06,900")
+    correct("2027A/grants.csv", "P2,2027-01-06,1000", "P2,2027-01-06,900")
     write_empty_night(9)
     expect_warnings(6, rerun(9, "P1, P2"))
     mail_nights([9])
@@ -358,13 +343,13 @@ const cannot_check = "night-report: not every later night could be checked: subf
 test "a mistake in a later night gets a warning only if it prevents the check" with scenarios {
   with_semester(() => {
     mail_nights([6, 7])
-    correct("grants.csv", "7200", "7000")
-    correct("2027-01-09/closures.csv", "humidity", "")
+    correct("2027A/grants.csv", "7200", "7000")
+    correct("2027A/2027-01-09/closures.csv", "humidity", "")
     expect_warnings(6, rerun(7, "P3"))
 
-    correct("2027-01-09/closures.csv", "Z,\n", "Z,ice\n")
+    correct("2027A/2027-01-09/closures.csv", "Z,\n", "Z,ice\n")
     mail_nights([9])
-    correct("2027-01-09/closures.csv", "ice", "")
+    correct("2027A/2027-01-09/closures.csv", "ice", "")
     expect_warnings(
       6,
       rerun(7, "P3") + "{cannot_check} 2027-01-09: closures.csv, line 2: reason is blank\n",
@@ -375,7 +360,7 @@ test "a mistake in a later night gets a warning only if it prevents the check" w
 test "a mistake in a night between prevents the check, though it wasn't mailed" with scenarios {
   with_semester(() => {
     mail_nights([9])
-    correct("grants.csv", "P3,2027-01-07", "P3,2027-01-08")
+    correct("2027A/grants.csv", "P3,2027-01-07", "P3,2027-01-08")
     expect_warnings(
       6,
       "{cannot_check} 2027-01-07: schedule.csv, line 3: P3 has no grant by this night\n",
@@ -387,9 +372,9 @@ test "a later record that can't be read gets a warning, and the nights after it 
     with scenarios {
   with_semester(() => {
     mail_nights([6, 7, 9])
-    correct("grants.csv", "36000", "35000")
+    correct("2027A/grants.csv", "36000", "35000")
     write_file("2027A/2027-01-07/sent/x.json", "\{")
-    result = run_command(command(6))
+    result = run_command(semester_command(6))
     expect result.exit_code == 0
     expect result.stderr.starts_with("{cannot_check} 2027-01-07: sent/x.json is damaged: ")
     expect result.stderr.ends_with(rerun(9, "P1"))
@@ -399,8 +384,8 @@ test "a later record that can't be read gets a warning, and the nights after it 
 test "the nights to rerun are named even after `| head` has gone" with scenarios {
   with_semester(() => {
     mail_nights([9])
-    correct("grants.csv", "36000", "35000")
-    process = start_command(command(6) + each("", " --dry-run"))
+    correct("2027A/grants.csv", "36000", "35000")
+    process = start_command(semester_command(6) + each("", " --dry-run"))
     process.close_output()
     expect process.wait_for_exit(1m) == 0
     expect process.stderr() == rerun(9, "P1")
@@ -547,7 +532,9 @@ test "any series of grants, corrections and runs matches a model that goes a day
         :run(day, is_dry) => {
           model.write()
           since = checkpoint()
-          result = run_command(if is_dry { "{command(day)} --dry-run" } else { command(day) })
+          result = run_command(
+            if is_dry { "{semester_command(day)} --dry-run" } else { semester_command(day) }
+          )
           expect (result.exit_code, result.stderr) == (0, model.warnings(day))
           if is_dry { continue }
 
@@ -567,8 +554,8 @@ test "any series of grants, corrections and runs matches a model that goes a day
 test "whatever fails, nobody gets wrong accounts, or the same ones twice" with scenarios {
   with_semester(() => {
     since = checkpoint()
-    _ = simulate(() => run_command(command(9)))
-    again = run_command(command(9))
+    _ = simulate(() => run_command(semester_command(9)))
+    again = run_command(semester_command(9))
     for name in ["dir", "ann", "cy"] {
       texts = mail_to(since, name)
       expect texts.all(text => ninth_text.contains("To: {name}@example.org\n{text}\n"))
