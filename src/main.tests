@@ -2,8 +2,8 @@
 import tasks
 import unicode
 import server/scenarios {
-  CommandResult, read_file, remove_file, run_command, write_file, checkpoint, mail_relay_address,
-  set_peer, set_disk_fault, start_command, wait, PeerResponse,
+  CommandResult, read_file, remove_file, run_command, write_file, checkpoint, set_peer,
+  set_disk_fault, start_command, wait, PeerResponse, mail_relay_address,
 }
 import ./closures
 import ./exposures
@@ -11,7 +11,10 @@ import ./helpers {
   ann_text, closures_csv, command, correct, everyone, example_files, expect_refused, exposures_csv,
   mail_counts, mail_to, record_path, refusal, schedule_csv, summary_text, with_night,
 }
+import ./night
+import ./report
 import ./schedule
+import ./tables
 
 const far_east_text: [u8] = embed "../test/expected/far_east.txt"
 const far_west_text: [u8] = embed "../test/expected/far_west.txt"
@@ -82,138 +85,6 @@ test "a message that wasn't sent is reported even after `| head` has gone" with 
   })
 }
 
-test "a rerun mails nobody again, even with the log in another order" with scenarios {
-  with_night(() => {
-    expect run_command(command).exit_code == 0
-    since = checkpoint()
-    lines = exposures_csv.utf8_lossy().lines().map(line => "{line}\n")
-    write_file("night/exposures.csv", lines[0] + lines[1..].reversed().join(""))
-    result = run_command(command)
-    expect result.exit_code == 0
-    expect result.stdout.count("already sent, and nothing has changed") == 3
-    expect mail_counts(since) == [0, 0, 0]
-  })
-}
-
-test "a correction goes to just the people it affects, and says what changed" with scenarios {
-  with_night(() => {
-    expect run_command(command).exit_code == 0
-    since = checkpoint()
-    correct("night/exposures.csv", "60,arc", "50,arc")
-    result = run_command(command)
-    expect result.exit_code == 0
-    expect mail_counts(since) == [1, 1, 0]
-
-    expect mail_to(since, "ann")[0].starts_with("""
-      Corrected observing report for the night of 2027-01-06 (version 2)
-
-      What changed since version 1:
-        - Time for P3: Share of calibrations: Seconds was 60, now 50; H:MM:SS was 0:01:00, now 0:00:50
-        - Time for P3: Total charged: Seconds was 1860, now 1850; H:MM:SS was 0:31:00, now 0:30:50
-        - Time for P3: Remaining allocation: Seconds was -60, now -50; H:MM:SS was -0:01:00, now -0:00:50
-        - Calibrations for P3, in seconds: e6: Duration was 60, now 50; Your share was 60, now 50
-
-      Time for P1
-      """)
-
-    change = "- Proposals, in seconds: P3: Calibration was 60, now 50; Remaining was -60, now -50\n"
-    expect mail_to(since, "dir")[0].contains(change)
-    expect result.stdout.contains(change)
-  })
-}
-
-test "each correction is the next version, even after one that wasn't confirmed" with scenarios {
-  with_night(() => {
-    expect run_command(command).exit_code == 0
-    correct("night/exposures.csv", "60,arc", "50,arc")
-    is_confirmed = each(true, false)
-    if not is_confirmed { set_peer("smtp", :drop) }
-    expect run_command(command).exit_code == if is_confirmed { 0 } else { 1 }
-
-    set_peer("smtp", :ok)
-    since = checkpoint()
-    correct("night/exposures.csv", "50,arc", "40,arc")
-    result = run_command(command)
-    expect result.exit_code == 0
-    expect result.stdout.contains("What changed for ann@example.org:\n  - Time for P3: ")
-    expect mail_counts(since) == [1, 1, 0]
-    expect mail_to(since, "ann")[0].starts_with("""
-      Corrected observing report for the night of 2027-01-06 (version 3)
-
-      What changed since version 2:
-        - Time for P3: Share of calibrations: Seconds was 50, now 40;
-      """)
-  })
-}
-
-test "what an unconfirmed correction changed isn't lost to the next one" with scenarios {
-  with_night(() => {
-    expect run_command(command).exit_code == 0
-    correct("night/exposures.csv", "60,arc", "50,arc")
-    set_peer("smtp", :drop)
-    expect run_command(command).exit_code == 1
-
-    set_peer("smtp", :ok)
-    since = checkpoint()
-    correct("night/exposures.csv", "100,flat", "90,flat")
-    expect run_command(command).exit_code == 0
-    expect mail_to(since, "ann")[0].contains("e1: Duration was 100, now 90;")
-    expect mail_to(since, "ann")[0].contains("e6: Duration was 60, now 50;")
-  })
-}
-
-test "a correction that undoes an unconfirmed one says so to whoever missed that" with scenarios {
-  with_night(() => {
-    expect run_command(command).exit_code == 0
-    correct("night/exposures.csv", "60,arc", "50,arc")
-    set_peer("smtp", :drop)
-    expect run_command(command).exit_code == 1
-    expect run_command("{command} --resend ann@example.org").exit_code == 1
-
-    set_peer("smtp", :ok)
-    since = checkpoint()
-    correct("night/exposures.csv", "50,arc", "60,arc")
-    expect run_command(command).exit_code == 0
-    expect mail_to(since, "ann")[0].contains("""
-      Your share was 50, now 60
-
-      What changed since version 1, if that's the last that reached you:
-        Nothing.
-
-      Time for P1
-      """)
-  })
-}
-
-test "a correction to one proposal reaches another whose share it moves" with scenarios {
-  with_night(() => {
-    expect run_command(command).exit_code == 0
-    since = checkpoint()
-    correct("night/closures.csv", "2027-01-06T23:30:00Z", "2027-01-06T23:50:00Z")
-    expect run_command(command).exit_code == 0
-    expect mail_to(since, "ann")[0].contains("e1: Your share was 67, now 50\n")
-    expect mail_to(since, "bo")[0].contains("e5: Class was lost, now science;")
-  })
-}
-
-test "someone who was mailed by mistake is told so, once" with scenarios {
-  with_night(() => {
-    expect run_command(command).exit_code == 0
-    since = checkpoint()
-    correct("night/schedule.csv", "bo@example.org", "lindqvist@example.org")
-    for _ in 0..2 { expect run_command(command).exit_code == 0 }
-
-    expect mail_counts(since) == [1, 0, 1]
-    expect mail_to(since, "bo")[0] == """
-      Corrected observing report for the night of 2027-01-06 (version 2)
-
-      Your earlier report is withdrawn. As corrected, this night has nothing for you.
-
-      """
-    expect mail_to(since, "lindqvist").map(text => text.starts_with("Observing report")) == [true]
-  })
-}
-
 test "a withdrawal that's refused for good is retried until the file that's named is removed"
     with scenarios {
   with_night(() => {
@@ -243,33 +114,6 @@ test "a withdrawal that's refused for good is retried until the file that's name
     expect run_command(command).exit_code == 0
     expect mail_counts(since) == [1, 0, 1]
     expect mail_to(since, "ob").is_empty()
-  })
-}
-
-test "a replaced director loses the summary, and keeps any report of their own" with scenarios {
-  with_night(() => {
-    expect run_command(command).exit_code == 0
-    since = checkpoint()
-    expect run_command(command.replace("dir@", "ann@")).exit_code == 0
-    expect mail_counts(since) == [1, 1, 0]
-    expect mail_to(since, "dir")[0].contains("Your earlier report is withdrawn.")
-    expect mail_to(since, "ann")[0].contains(summary_text.utf8_lossy())
-
-    expect run_command(command.replace("dir@", "new@")).exit_code == 0
-    expect mail_counts(since) == [1, 2, 0]
-    expect mail_to(since, "new")[0].ends_with(summary_text.utf8_lossy())
-    (_, some(own_report)) = ann_text.utf8_lossy().cut('\n') else panic("it has a subject line")
-    expect mail_to(since, "ann")[1] == """
-      Corrected observing report for the night of 2027-01-06 (version 3)
-
-      What changed since version 2:
-        - The whole night: removed
-        - Proposals, in seconds: removed
-        - Dome closures: removed
-        - All exposures, in seconds: removed
-        - All calibrations, in seconds: removed
-      {own_report}
-      """
   })
 }
 
@@ -313,168 +157,6 @@ test "a message that the relay never confirmed is only sent again on request" wi
     resend_all = everyone.map(name => "--resend {name}@example.org").join(" ")
     expect run_command("{command} {resend_all}").exit_code == 0
     expect mail_counts(since) == [1, 1, 1]
-  })
-}
-
-// Before each run, the logs, the director and P2's observers are set to one of a few states, so
-// that a later run often undoes a correction or repeats one.
-type Person = dir | ann | bo | cy
-type RelayState = working | never_confirms | refuses
-
-data Run {
-  is_flat_cut: Bool,
-  is_arc_cut: Bool,
-  director: Person,
-  holder_of_p2: Person,
-  observers_of_p2: [Person?; 2],
-  relay: RelayState,
-  resend: Person?,
-}
-
-type Runs = List<Run> where it.size <= 6
-
-fn Person.address(self) -> Text { "{@name}@example.org" }
-
-fn Run.shows_p2(self, person: Person) -> Bool {
-  person == @holder_of_p2 or @observers_of_p2.has(person)
-}
-
-// The facts that a person's report depends on. Everyone shares the flat, and P3 has the arc.
-fn Run.facts_for(self, person: Person) -> List<Text> {
-  var facts = List<Text>()
-  if person == @director {
-    facts.push("summary {@is_flat_cut} {@is_arc_cut} {@holder_of_p2}")
-  }
-
-  if person == :ann { facts.push("P1 and P3 {@is_flat_cut} {@is_arc_cut}") }
-  if @shows_p2(person) { facts.push("P2 {@is_flat_cut}") }
-  facts
-}
-
-fn Run.prepare(self) {
-  for (path, contents) in example_files() { write_file(path, contents) }
-  if @is_flat_cut { correct("night/exposures.csv", "100,flat", "90,flat") }
-  if @is_arc_cut { correct("night/exposures.csv", "60,arc", "50,arc") }
-  correct("night/schedule.csv", "bo@example.org", @holder_of_p2.address())
-  correct("night/schedule.csv", "\n", ",\n")
-  correct("night/schedule.csv", "allocation,", "allocation,copy_to")
-  copy_to = @observers_of_p2.map(observer => observer?.address() else "").join(";")
-  correct("night/schedule.csv", "7200,", "7200,{copy_to}")
-  response: PeerResponse = match @relay {
-    :working => :ok
-    :never_confirms => :drop
-    :refuses => :status(550)
-  }
-
-  set_peer("smtp", response, optional: true)
-}
-
-data Told { logs: Run, facts: List<Text>, version: Int, is_confirmed: Bool }
-
-// What a person should be sent by this run, if anything.
-fn owed(run: Run, person: Person, last: Told?) -> Told? {
-  facts = run.facts_for(person)
-  is_confirmed = run.relay == :working
-  first = Told { logs: run, facts, version: 1, is_confirmed }
-  told = last else return if facts.is_empty() { none } else { first }
-  if told.facts != facts { return Told { ..first, version: told.version + 1 } }
-
-  if not told.is_confirmed and run.resend == person { Told { ..told, is_confirmed } } else { none }
-}
-
-fn expect_mail_of(run: Run, person: Person, told: Told, text: Str) {
-  expect text.lines()[0]
-    == if told.version == 1 {
-      "Observing report for the night of 2027-01-06"
-    } else {
-      "Corrected observing report for the night of 2027-01-06 (version {told.version})"
-    }
-
-  expect text.contains("is withdrawn") == told.facts.is_empty()
-  expect text.contains("\nThe whole night\n") == (person == run.director)
-  expect text.contains("\nTime for P1\n") == (person == :ann)
-  expect text.contains("\nTime for P2\n") == run.shows_p2(person)
-  expect text.contains("\nTime for P3\n") == (person == :ann)
-}
-
-// Whichever message was the last to arrive, its reader is told what has changed since that one.
-fn expect_changes_since(arrived: Told, now: Told, person: Person, text: Str) {
-  heading = "What changed since version {arrived.version}"
-  lists = text.split_text("\n\n").filter(paragraph => paragraph.starts_with(heading))
-  expect lists.size == 1
-
-  was_director = person == arrived.logs.director
-  is_director = person == now.logs.director
-  had_p2 = arrived.logs.shows_p2(person)
-  has_p2 = now.logs.shows_p2(person)
-  sees_arc = person == :ann or (was_director and is_director)
-  sees_flat = sees_arc or (had_p2 and has_p2)
-  expect lists[0].contains("e6: Duration was")
-    == (sees_arc and arrived.logs.is_arc_cut != now.logs.is_arc_cut)
-  expect lists[0].contains("e1: Duration was")
-    == (sees_flat and arrived.logs.is_flat_cut != now.logs.is_flat_cut)
-  expect lists[0].contains("The whole night: removed") == (was_director and not is_director)
-  expect lists[0].contains("Time for P2: added") == (has_p2 and not had_p2)
-}
-
-test "any series of corrections and reruns matches a model of each inbox" (runs: Runs)
-    with scenarios {
-  with_night(() => {
-    var model = Map<Person, Told>()
-
-    // For each person, the messages that may be the last to have arrived.
-    var inboxes = Map<Person, List<Told>>()
-    for run in runs {
-      run.prepare()
-      var arguments = command.replace("dir@example.org", run.director.address())
-      if run.resend is some(person) and model.has(person) {
-        arguments.add(" --resend {person.address()}")
-      }
-
-      since = checkpoint()
-      result = run_command(arguments)
-      var is_any_refused = false, refused_withdrawals = 0
-      for person in Person.all {
-        texts = mail_to(since, person.name)
-        told = owed(run, person, model.get(person)) else {
-          expect texts.is_empty()
-          continue
-        }
-
-        if run.relay == :refuses {
-          is_any_refused = true
-          if told.facts.is_empty() {
-            refused_withdrawals += 1
-            expect result.stderr.lines().any(line => {
-              line.starts_with("night-report: {person.address()}: not sent: ")
-                and line.ends_with(" remove {record_path(person.address())}")
-            })
-          }
-
-          continue
-        }
-
-        expect texts.size == 1
-        expect since.outgoing_calls("MAIL {person.address()}")[0].header("subject")
-          == texts[0].lines()[0]
-        expect_mail_of(run, person, told, texts[0])
-        model[person] = told
-
-        edit inbox = inboxes.get_or_insert(person, [])
-        inbox.retain(earlier => earlier.version != told.version)
-        if not told.facts.is_empty() {
-          for arrived in inbox { expect_changes_since(arrived, told, person, texts[0]) }
-          expect texts[0].count("What changed since") == inbox.size
-        }
-
-        if told.is_confirmed { inbox.clear() }
-        inbox.push(told)
-      }
-
-      is_done = not is_any_refused and model.all((_, told) => told.is_confirmed)
-      expect result.exit_code == if is_done { 0 } else { 1 }
-      expect result.stderr.count("sent/") == refused_withdrawals
-    }
   })
 }
 
