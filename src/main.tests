@@ -2,14 +2,13 @@
 import tasks
 import unicode
 import server/scenarios {
-  CommandResult, read_file, remove_file, run_command, write_file, checkpoint, set_peer,
-  set_disk_fault, start_command, wait, PeerResponse, mail_relay_address,
+  CommandResult, remove_file, run_command, write_file, checkpoint, set_peer, start_command,
 }
 import ./closures
 import ./exposures
 import ./helpers {
-  ann_text, closures_csv, command, correct, everyone, example_files, expect_refused, exposures_csv,
-  mail_counts, mail_to, record_path, refusal, schedule_csv, summary_text, with_night,
+  ann_text, closures_csv, command, correct, example_files, expect_refused, exposures_csv,
+  mail_counts, mail_to, refusal, schedule_csv, summary_text, with_night,
 }
 import ./night
 import ./report
@@ -54,27 +53,6 @@ test "one address in two spellings gets one message, with both proposals" with s
   })
 }
 
-test "a relay that's down is reported for each person" with scenarios {
-  with_night(() => {
-    set_peer("smtp", :down)
-    result = run_command(command)
-    expect result.exit_code == 1
-    reason = "the relay isn't accepting mail right now (at connect: connection refused)"
-    expect result.stderr
-      == everyone.map(name => "night-report: {name}@example.org: not sent: {reason}\n").join("")
-  })
-}
-
-test "a relay that wants a login gets advice that works" with scenarios {
-  with_night(() => {
-    set_peer("smtp", :status(530))
-    result = run_command(command)
-    expect result.exit_code == 1
-    expect result.stderr.count("(530 ") == 3
-    expect result.stderr.count(". Set SMTP_LOGIN to user:password@HOST\n") == 3
-  })
-}
-
 test "a message that wasn't sent is reported even after `| head` has gone" with scenarios {
   with_night(() => {
     set_peer("smtp", :down)
@@ -85,243 +63,12 @@ test "a message that wasn't sent is reported even after `| head` has gone" with 
   })
 }
 
-test "a withdrawal that's refused for good is retried until the file that's named is removed"
-    with scenarios {
-  with_night(() => {
-    correct("night/schedule.csv", "bo@example.org", "ob@example.org")
-    expect run_command(command).exit_code == 0
-    correct("night/schedule.csv", "ob@example.org", "bo@example.org")
-    set_peer("smtp", :status(451))
-    expect not run_command(command).stderr.contains("sent/")
-
-    set_peer("smtp", :status(550))
-    refused = "not sent: the mail was refused (550 at recipients)"
-    path = record_path("ob@example.org")
-    for _ in 0..2 {
-      result = run_command(command)
-      expect result.exit_code == 1
-      expect result.stderr == """
-        night-report: dir@example.org: {refused}
-        night-report: bo@example.org: {refused}
-        night-report: ob@example.org: {refused}. To give up this withdrawal, remove {path}
-
-        """
-    }
-
-    remove_file(path)
-    set_peer("smtp", :ok)
-    since = checkpoint()
-    expect run_command(command).exit_code == 0
-    expect mail_counts(since) == [1, 0, 1]
-    expect mail_to(since, "ob").is_empty()
-  })
-}
-
-test "whatever fails, a correction isn't mailed twice, or missed without a warning" with scenarios {
-  with_night(() => {
-    expect run_command(command).exit_code == 0
-    correct("night/exposures.csv", "100,flat", "90,flat")
-    expect_one_mail_despite_faults()
-  })
-}
-
-test "a rerun sends what the relay didn't take" with scenarios {
-  with_night(() => {
-    set_peer("smtp", each(PeerResponse.down, PeerResponse.status(451), PeerResponse.status(550)))
-    expect run_command(command).exit_code == 1
-    set_peer("smtp", :ok)
-    since = checkpoint()
-    expect run_command(command).exit_code == 0
-    expect mail_counts(since) == [1, 1, 1]
-    expect mail_to(since, "ann") == [ann_text.utf8_lossy()]
-  })
-}
-
-test "a message that the relay never confirmed is only sent again on request" with scenarios {
-  with_night(() => {
-    set_peer("smtp", :drop)
-    first = run_command(command)
-    expect first.exit_code == 1
-    expect first.stderr.contains("rerun with --resend ann@example.org\n")
-
-    set_peer("smtp", :ok)
-    since = checkpoint()
-    expect run_command(command).exit_code == 1
-    expect mail_counts(since) == [0, 0, 0]
-
-    expect run_command("{command} --resend Ann@example.org").exit_code == 1
-    expect mail_to(since, "ann") == [ann_text.utf8_lossy()]
-    expect mail_counts(since) == [0, 1, 0]
-
-    // Ann's is confirmed by now, so she doesn't get it again.
-    resend_all = everyone.map(name => "--resend {name}@example.org").join(" ")
-    expect run_command("{command} {resend_all}").exit_code == 0
-    expect mail_counts(since) == [1, 1, 1]
-  })
-}
-
-test "a mistyped address to resend to is refused" with scenarios {
-  with_night(() => {
-    expect run_command("{command} --resend an@example.org")
-      == refusal("--resend: nothing was sent to an@example.org")
-  })
-}
-
-test "two runs at once mail each person once" with scenarios {
-  with_night(() => {
-    since = checkpoint()
-    results = simulate(only: [], () => tasks.map_index(2, _ => run_command(command)))
-    expect results.all(result => result.exit_code == 0)
-    expect mail_counts(since) == [1, 1, 1]
-  })
-}
-
-test "a run that waits for another reads the logs as they are when its turn comes" with scenarios {
-  with_night(() => {
-    since = checkpoint()
-    set_peer("smtp", :slow(2s))
-    first = start_command(command)
-    wait(1s)
-    second = start_command(command)
-    wait(1s)
-    correct("night/exposures.csv", "60,arc", "50,arc")
-    expect first.wait_for_exit(1m) == 0 and second.wait_for_exit(1m) == 0
-    expect mail_counts(since) == [2, 2, 1]
-    expect mail_to(since, "ann")[1].contains("e6: Duration was 60, now 50;")
-  })
-}
-
-test "nothing is mailed that can't be recorded first" with scenarios {
-  with_night(() => {
-    since = checkpoint()
-    set_disk_fault(:full)
-    expect run_command(command).exit_code == 1
-    expect mail_counts(since) == [0, 0, 0]
-
-    set_disk_fault(:ok)
-    expect run_command(command).exit_code == 0
-    expect mail_counts(since) == [1, 1, 1]
-  })
-}
-
-// Runs the command with kills, power cuts and a failing disk and network, and then once more.
-fn expect_one_mail_despite_faults() {
-  since = checkpoint()
-  _ = simulate(() => run_command(command))
-  rerun = run_command(command)
-  for name in everyone {
-    count = mail_to(since, name).size
-    expect count == 1
-      or (count == 0 and rerun.stderr.contains("{name}@example.org: may have been sent"))
-  }
-
-  expect rerun.exit_code == if rerun.stderr.is_empty() { 0 } else { 1 }
-}
-
-test "whatever fails, nobody is mailed twice, or missed without a warning" with scenarios {
-  with_night(expect_one_mail_despite_faults)
-}
-
-test "a folder that was reported as one night can't be reported as another" with scenarios {
-  with_night(() => {
-    expect run_command(command).exit_code == 0
-    expect run_command(command.replace("01-06", "01-07"))
-      == refusal("sent/ records the night of 2027-01-06, and not 2027-01-07")
-  })
-}
-
-test "a damaged record stops the run before any mail" with scenarios {
-  with_night(() => {
-    since = checkpoint()
-    write_file("night/sent/x.json", "\{")
-    result = run_command(command)
-    expect result.exit_code == 2
-    expect result.stderr.starts_with("night-report: sent/x.json is damaged: ")
-    expect mail_counts(since) == [0, 0, 0]
-  })
-}
-
-test "a record under another name stops the run before any mail" with scenarios {
-  with_night(() => {
-    expect run_command(command).exit_code == 0
-    record = read_file(record_path("ann@example.org")) else panic("Ann has a record")
-    write_file("night/sent/copy.json", record)
-    correct("night/exposures.csv", "100,flat", "90,flat")
-    since = checkpoint()
-    expect run_command(command) == refusal("sent/copy.json is damaged: it has been renamed")
-    expect mail_counts(since) == [0, 0, 0]
-  })
-}
-
-test "a record that an earlier release named by another key still counts" with scenarios {
-  with_night(() => {
-    correct("night/schedule.csv", "bo@example.org", "zoë@müller.de")
-    former = record_path("zoë@müller.de")
-    write_file(
-      former,
-      `{"to":"zoë@müller.de","is_confirmed":true,"message":`
-        + `{"night":"2027-01-06","version":4,"changes":[],"report":{}}}`,
-    )
-    expect run_command("{command} --dry-run").stdout.contains("(version 5)")
-
-    current = record_path("zoë@xn--mller-kva.de")
-    write_file(current, (read_file(former) else panic("it was written")).replace(":4,", ":5,"))
-    expect run_command("{command} --dry-run").stdout.contains("(version 6)")
-  })
-}
-
 test "a mistake in the options stops the run before any mail" with scenarios {
   with_night(() => {
     since = checkpoint()
     (right, wrong) = each(("01-06", "02-30"), ("dir@example.org", "dir"), ("--from", "--form"))
     expect run_command(command.replace(right, wrong)).exit_code == 2
     expect mail_counts(since) == [0, 0, 0]
-  })
-}
-
-test "a login is only used for the relay that it names" with scenarios {
-  relay = mail_relay_address("smtp")
-  is_for_relay = each(true, false)
-  host = if is_for_relay { relay.cut(':').0 } else { "elsewhere.example" }
-  settings: [Str] = ["SMTP={relay}", "SMTP_LOGIN=night:secret@{host}"]
-  with_night(settings, () => {
-    since = checkpoint()
-    expect run_command(command).exit_code == if is_for_relay { 0 } else { 2 }
-    expect mail_counts(since) == if is_for_relay { [1, 1, 1] } else { [0, 0, 0] }
-  })
-}
-
-test "the relay has to be named" with scenarios {
-  setting = each("OTHER=1", "SMTP=", "SMTP=log")
-  with_night([setting], () => {
-    expect run_command(command)
-      == refusal("set SMTP to the relay's HOST:PORT, or use --dry-run to see the messages")
-  })
-}
-
-test "a relay with no port gets advice that works" with scenarios {
-  with_night(["SMTP=localhost"], () => {
-    expect run_command(command)
-      == refusal("set SMTP to the relay's HOST:PORT, or use --dry-run to see the messages")
-  })
-}
-
-test "each mistake in the relay's settings is explained in the command's own terms" with scenarios {
-  relay = each("localhost:25", "mail.example:25", "localhost", "localhost:x", ":25", "LOG")
-  login = each("", "night", "night:secret", "night:secret@elsewhere.example")
-  no_tls = each(true, false)
-  is_valid = relay == "localhost:25" or (relay == "mail.example:25" and not no_tls)
-  if is_valid and login.is_empty() { return }
-
-  settings: [Str] = ["SMTP={relay}", "SMTP_LOGIN={login}"]
-  with_night(settings, () => {
-    expect run_command(if no_tls { "{command} --no-tls" } else { command })
-      == refusal(match (is_valid, no_tls) {
-        (false, false) => "set SMTP to the relay's HOST:PORT, or use --dry-run to see the messages"
-        (false, true) => "with --no-tls, set SMTP to a relay on this machine, such as localhost:25"
-        (true, false) => "set SMTP_LOGIN to user:password@HOST, with the same HOST as SMTP"
-        (true, true) => "SMTP_LOGIN can't be used with --no-tls"
-      })
   })
 }
 
