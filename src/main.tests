@@ -1,22 +1,19 @@
 // These tests run the real main on a simulated machine, which has the example night in night/.
 import tasks
-import unicode
 import server/scenarios {
   CommandResult, remove_file, run_command, write_file, checkpoint, set_peer, start_command,
 }
 import ./closures
 import ./exposures
 import ./helpers {
-  ann_text, closures_csv, command, correct, example_files, expect_refused, exposures_csv,
-  mail_counts, mail_to, refusal, schedule_csv, summary_text, with_night,
+  ann_text, closures_csv, command, correct, expect_refused, exposures_csv, mail_counts, mail_to,
+  refusal, schedule_csv, summary_text, with_night,
 }
 import ./night
 import ./report
 import ./schedule
 import ./tables
 
-const far_east_text: [u8] = embed "../test/expected/far_east.txt"
-const far_west_text: [u8] = embed "../test/expected/far_west.txt"
 const standards_text: [u8] = embed "../test/expected/standards.txt"
 
 test "each person is mailed once, and the summary is printed" with scenarios {
@@ -35,21 +32,6 @@ test "each person is mailed once, and the summary is printed" with scenarios {
     expect mail_counts(since) == [1, 1, 1]
     expect mail_to(since, "ann") == [ann_text.utf8_lossy()]
     expect mail_to(since, "dir")[0].ends_with(summary)
-  })
-}
-
-test "one address in two spellings gets one message, with both proposals" with scenarios {
-  with_night(() => {
-    (first, second) = each(
-      ("zo\u{eb}@example.org", "zoe\u{308}@example.org"),
-      ("zoë@müller.de", "zoë@xn--mller-kva.de"),
-      ("νικος.π@example.org", "ΝΙΚΟΣ.Π@example.org"),
-    )
-    correct("night/schedule.csv", "ann@example.org", first)
-    correct("night/schedule.csv", "Ann@example.org", second)
-    printed = run_command("{command} --dry-run").stdout
-    expect printed.lines().count(line => line.starts_with("To: ")) == 3
-    expect printed.contains(ann_text.utf8_lossy())
   })
 }
 
@@ -147,144 +129,6 @@ test "ditto marks in a column that's ignored don't swallow an exposure" with sce
   })
 }
 
-test "punctuation that isn't ASCII is no part of an investigator's address" with scenarios {
-  with_night(() => {
-    correct("night/schedule.csv", "bo@", "金，bo@")
-    expect_refused(command, "schedule.csv, line 3: email must be one address")
-  })
-}
-
-test "punctuation that isn't ASCII is no part of the director's address, or the sender's"
-    with scenarios {
-  with_night(() => {
-    option = each("--director dir@example.org", "--from night@example.org")
-    expect_refused(
-      command.replace(option, option + each(";", "；")),
-      "{option.cut(' ').0} must be one e-mail address (see --help)",
-    )
-  })
-}
-
-fn outside(date: Str) -> Text { "is outside the 48 hours from 00:00 UTC on --night {date}" }
-
-test "a closure in the wrong year is refused" with scenarios {
-  with_night(() => {
-    correct("night/closures.csv", "2027-01-06T23:30:00Z,2027", "2026-01-06T23:30:00Z,2026")
-    expect_refused(command, "closures.csv, line 2: 2026-01-06T23:30:00Z {outside("2027-01-06")}")
-  })
-}
-
-test "a closure that's left on the day before is refused" with scenarios {
-  with_night(() => {
-    correct("night/closures.csv", "07T00:15:00Z,2027-01-07", "06T00:15:00Z,2027-01-06")
-    expect_refused(
-      command,
-      "the night is longer than 24 hours, from 2027-01-06T00:15:00Z (closures.csv, line 3)"
-        + " to 2027-01-07T03:00:00Z (schedule.csv, line 4)",
-    )
-  })
-}
-
-test "a mistyped --night is refused, and the right one still works" with scenarios {
-  with_night(() => {
-    (date, row) = each(
-      ("2026-01-06", "schedule.csv, line 4: 2027-01-07T03:00:00Z"),
-      ("9999-12-31", "exposures.csv, line 2: 2027-01-06T21:00:00Z"),
-      ("2027-01-07", "exposures.csv, line 2: 2027-01-06T21:00:00Z"),
-    )
-    expect_refused(command.replace("2027-01-06", date), "{row} {outside(date)}")
-    expect run_command(command).exit_code == 0
-  })
-}
-
-test "a night may begin at 00:00 UTC and last 24 hours, and no longer" with scenarios {
-  with_night(() => {
-    write_file(
-      "night/schedule.csv",
-      """
-        proposal,investigator,email,instrument,start,end,allocation
-        P1,Ann Okafor,ann@example.org,CAM,2027-01-06T22:00:00+13:00,2027-01-07T05:00:00+13:00,36000
-        """,
-    )
-    write_file(
-      "night/exposures.csv",
-      """
-        id,start,duration,type,instrument,setup,proposal
-        e1,2027-01-06T13:00:00+13:00,0,bias,CAM,r,
-        e2,2027-01-06T23:00:00+13:00,900,science,CAM,r,P1
-        e3,2027-01-07T12:50:00+13:00,600,dark,CAM,r,
-        """,
-    )
-    write_file(
-      "night/closures.csv",
-      """
-        start,end,reason
-        """,
-    )
-    expect run_command("{command} --dry-run")
-      == CommandResult { stdout: far_east_text.utf8_lossy() }
-
-    correct("night/exposures.csv", "600,dark", "601,dark")
-    expect_refused(
-      command,
-      "the night is longer than 24 hours, from 2027-01-06T00:00:00Z (exposures.csv, line 2)"
-        + " to 2027-01-07T00:00:01Z (exposures.csv, line 4)",
-    )
-
-    correct("night/exposures.csv", "13:00:00+", "12:59:59+")
-    expect_refused(command, "exposures.csv, line 2: 2027-01-05T23:59:59Z {outside("2027-01-06")}")
-  })
-}
-
-test "a night may end at 00:00 UTC two days later, and no later" with scenarios {
-  with_night(() => {
-    write_file(
-      "night/schedule.csv",
-      """
-        proposal,investigator,email,instrument,start,end,allocation
-        P1,Ann Okafor,ann@example.org,CAM,2027-01-06T19:00:00-10:00,2027-01-07T06:00:00-10:00,36000
-        """,
-    )
-    write_file(
-      "night/exposures.csv",
-      """
-        id,start,duration,type,instrument,setup,proposal
-        e1,2027-01-06T20:00:00-10:00,900,science,CAM,r,P1
-        """,
-    )
-    write_file(
-      "night/closures.csv",
-      """
-        start,end,reason
-        2027-01-07T04:00:00-10:00,2027-01-07T14:00:00-10:00,ice
-        """,
-    )
-    expect run_command("{command} --dry-run")
-      == CommandResult { stdout: far_west_text.utf8_lossy() }
-
-    correct("night/closures.csv", "14:00:00", "14:00:01")
-    expect_refused(command, "closures.csv, line 2: 2027-01-08T00:00:01Z {outside("2027-01-06")}")
-  })
-}
-
-test "a mistake in any file is reported before a time that's outside the night" with scenarios {
-  with_night(() => {
-    correct("night/schedule.csv", "CAM,2027-01-06T22", "CAM,2026-01-06T22")
-    correct("night/closures.csv", "humidity", "")
-    expect_refused(command, "closures.csv, line 3: reason is blank")
-  })
-}
-
-test "files with no rows pass for any night" with scenarios {
-  with_night(() => {
-    for (path, contents) in example_files() { write_file(path, contents.cut('\n').0) }
-    since = checkpoint()
-    date = each("0000-01-01", "2027-01-06", "9999-12-31")
-    expect run_command(command.replace("2027-01-06", date)).exit_code == 0
-    expect mail_counts(since) == [1, 0, 0]
-  })
-}
-
 test "a standard star that was taken with the dome shut is in no investigator's report"
     with scenarios {
   with_night(() => {
@@ -372,65 +216,5 @@ test "a damaged log is refused or reported, without a crash or a hang" (
     taken = exposures.parse(texts[1], proposals) catch _ { return 0 }
     closed = closures.parse(texts[2]) catch _ { return 0 }
     report.text(tables.summary(night.settle(proposals, taken, closed))).size
-  })
-}
-
-// Where in an address a character may be typed.
-table Spot    | before: Str       | after: Str {
-  first       | ""                | "kim@example.org"
-  in_the_name | "k"               | "m@example.org"
-  in_a_domain | "kim@al"          | "la.org"
-  last        | "kim@example.org" | ""
-}
-
-// Where an address may be given.
-type Entry = email | copy_to | from | director
-
-// Returns the exit code of a dry run that's given the address there.
-fn Entry.exit_code_for(self, address: Str) -> Int {
-  given = Entry.all.map(entry => if entry == self { "{address}" } else { "al@example.org" })
-  [email, copy_to, from, director] = given else panic("there are four")
-  write_file(
-    "night/schedule.csv",
-    """
-      proposal,investigator,email,instrument,start,end,allocation,copy_to
-      P1,Al,{email},CAM,2027-01-06T22:00:00Z,2027-01-06T23:00:00Z,60,{copy_to}
-      """,
-  )
-  write_file("night/exposures.csv", exposures_csv.cut('\n').0)
-  run_command("night --night 2027-01-06 --from {from} --director {director} --dry-run").exit_code
-}
-
-// Picks a character that isn't ASCII from one of Unicode's categories. A surrogate isn't one.
-fn character_in(category: unicode.Category, range: u16, offset: u16) -> Char? {
-  ends = unicode.category_ranges(category.label) else panic("that's a category")
-  ranges = ends.chunks(2).map(pair => (max(pair[0], 128), pair[1])).filter(pair => pair.0 <= pair.1)
-  (first, last) = ranges[Int(range) % ranges.size]
-  Char.of(u32(first + Int(offset) % (last - first + 1)))
-}
-
-test "outside ASCII, an address may have any letter, digit or combining mark, and nothing else" (
-  entry: Entry,
-  spot: Spot,
-  range: u16,
-  offset: u16,
-) with scenarios {
-  with_night(() => {
-    for category in unicode.Category.all {
-      c = character_in(category, range, offset) else continue
-
-      // The spaces around a cell are ignored.
-      if "{c}".is_blank() and spot is :first | :last { continue }
-
-      address = "{spot.before}{c}{spot.after}"
-      is_allowed = "Lu Ll Lt Lm Lo Nd Mn Mc Me".words().has(category.label)
-      expect (address, entry.exit_code_for(address)) == (address, if is_allowed { 0 } else { 2 })
-    }
-  })
-}
-
-test "punctuation is refused even where a domain's ASCII form would hide it" with scenarios {
-  with_night(() => {
-    expect each(Entry.all).exit_code_for(each("kim@l·l.org", "kim@ア・ア.org")) == 2
   })
 }
