@@ -145,6 +145,17 @@ test "a name or a comma in copy_to stops the run before any mail" with scenarios
   })
 }
 
+test "a comma in copy_to that isn't quoted gets the advice to use a semicolon" with scenarios {
+  with_logs(() => {
+    copy_to("", "kim@example.org, al@example.org", "")
+    expect_refused(
+      command,
+      "schedule.csv, line 3: a row has a different number of cells than the header."
+        + " If copy_to has a comma, use a semicolon",
+    )
+  })
+}
+
 test "punctuation that isn't ASCII is no part of an address in copy_to" with scenarios {
   with_logs(() => {
     cell = each(

@@ -117,6 +117,16 @@ test "a run that waits for another reads the logs as they are when its turn come
   })
 }
 
+test "a lone night's dry run doesn't wait for a run that's mailing it" with scenarios {
+  with_night(() => {
+    set_peer("smtp", :slow(2s))
+    mailing = start_command(command)
+    wait(1s)
+    expect run_command("{command} --dry-run").stdout.contains("To: bo@example.org\n")
+    expect mailing.wait_for_exit(1m) == 0
+  })
+}
+
 test "nothing is mailed that can't be recorded first" with scenarios {
   with_night(() => {
     since = checkpoint()

@@ -19,6 +19,16 @@ test "a mistake in a log is reported with its file and line" with scenarios {
   })
 }
 
+test "an overlap is reported on the later exposure's line, wherever that is" with scenarios {
+  with_night(() => {
+    correct("night/exposures.csv", "e1,", "f2,2027-01-06T22:29:59Z,5,dark,CAM,r,\ne1,")
+    expect_refused(
+      command,
+      "exposures.csv, line 2: f2 starts before e3 ends, on the same instrument",
+    )
+  })
+}
+
 test "a missing closure log isn't taken for a clear night" with scenarios {
   with_night(() => {
     remove_file("night/closures.csv")

@@ -1,0 +1,2 @@
+proposal,investigator,email,instrument,start,end
+P2,Bo Lindqvist,bo@example.org,CAM,2027-01-07T22:00:00Z,2027-01-07T23:00:00Z
