@@ -1,9 +1,9 @@
 #!/usr/bin/env python3
 """Has the relay refuse a withdrawal because of --from, and reads the warnings."""
 import itertools
-import shutil
 from pathlib import Path
 
+from helpers import copy_example
 from relay import Relay
 
 WITH_UTF8 = {"EHLO": "250-ok\r\n250 SMTPUTF8"}
@@ -12,8 +12,7 @@ relay = Relay()
 
 def owe_withdrawal(recipient):
     """Mails the example night with this address for Bo, and then changes it."""
-    shutil.rmtree("night", ignore_errors=True)
-    shutil.copytree(Path(__file__).parent.parent / "example", "night")
+    copy_example("example", "night")
     schedule = Path("night/schedule.csv")
     original = schedule.read_text()
     schedule.write_text(original.replace("bo@example.org", recipient))

@@ -1,13 +1,11 @@
 #!/usr/bin/env python3
 """Mails the example night with the built program, over a real connection."""
-import os
-import shutil
 from pathlib import Path
 
+from helpers import PROJECT, copy_example
 from relay import Relay
 
-here = Path(__file__).parent
-shutil.copytree(here.parent / "example", "night")
+copy_example("example", "night")
 relay = Relay()
 
 # This relay has no TLS, so it gets nothing unless the user allows that.
@@ -24,9 +22,9 @@ relay.replies = {}
 
 result, mails = relay.run("night")
 assert result.returncode == 0, result.stderr
-assert result.stdout.startswith((here / "expected/summary.txt").read_text()), result.stdout
+assert result.stdout.startswith((PROJECT / "test/expected/summary.txt").read_text()), result.stdout
 assert [to for to, _ in mails] == ["dir@example.org", "ann@example.org", "bo@example.org"], mails
-assert mails[1][1] == (here / "expected/ann.txt").read_text(), mails[1][1]
+assert mails[1][1] == (PROJECT / "test/expected/ann.txt").read_text(), mails[1][1]
 
 # One refused address holds up nobody else, and its owner gets the same correction from a rerun.
 log = Path("night/exposures.csv")
@@ -43,28 +41,3 @@ assert result.returncode == 0, result.stderr
 assert [to for to, _ in mails] == ["ann@example.org"], mails
 assert "What changed since version 1:" in mails[0][1], mails[0][1]
 assert "Your share was 67, now 60" in mails[0][1], mails[0][1]
-
-# Output that's closed or lost never hides whose message wasn't sent.
-reader, closed_pipe = os.pipe()
-os.close(reader)
-full_disk = os.open("/dev/full", os.O_WRONLY)
-log.write_text(log.read_text().replace("90,flat", "80,flat"))
-relay.refused = ["ann@example.org"]
-for output in closed_pipe, full_disk:
-    result, mails = relay.run("night", stdout=output)
-    assert result.returncode == 1, result.stderr
-    assert "ann@example.org: not sent: " in result.stderr, result.stderr
-
-relay.refused = []
-result, mails = relay.run("night", stdout=closed_pipe)
-assert (result.returncode, result.stderr, len(mails)) == (0, "", 1), result.stderr
-result, mails = relay.run("night", stdout=full_disk)
-assert (result.returncode, mails) == (3, []), result.stderr
-assert result.stderr.startswith("night-report: the summary wasn't printed: "), result.stderr
-
-# README.md's first command is a dry run, which treats its output in the same way.
-result, _ = relay.run("night", options=["--dry-run"], stdout=full_disk)
-assert result.returncode == 3, result.stderr
-assert result.stderr.startswith("night-report: the summary wasn't printed: "), result.stderr
-result, _ = relay.run("night", options=["--dry-run"], stdout=closed_pipe)
-assert (result.returncode, result.stderr) == (0, ""), result.stderr

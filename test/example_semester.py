@@ -2,24 +2,22 @@
 """Runs README.md's semester as it's given, mails it, and tries links in its folder."""
 import os
 import re
-import shutil
 import subprocess
 import textwrap
 from pathlib import Path
 
+from helpers import PROJECT, copy_example
 from relay import Relay
 
-project = Path(__file__).parent.parent
-shutil.copytree(project / "example-semester", "example-semester",
-                ignore=shutil.ignore_patterns("sent"))
+copy_example("example-semester", "example-semester")
 semester = Path("example-semester")
 
-readme = (project / "README.md").read_text()
+readme = (PROJECT / "README.md").read_text()
 [arguments] = re.findall(r"^    tmp/main (.*--semester.*)", readme, re.M)
 [table] = re.findall(r"^    Semester for .*?\n\n", readme, re.M | re.S)
 result = subprocess.run([os.environ["PROGRAM"], *arguments.split()], capture_output=True, text=True)
 assert (result.returncode, result.stderr) == (0, ""), result.stderr
-assert result.stdout == (project / "test/expected/semester_9.txt").read_text(), result.stdout
+assert result.stdout == (PROJECT / "test/expected/semester_9.txt").read_text(), result.stdout
 assert textwrap.dedent(table) in result.stdout
 assert not list(semester.glob("*/sent"))
 

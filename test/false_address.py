@@ -1,21 +1,12 @@
 #!/usr/bin/env python3
 """Puts right a night that an earlier release mailed to an address with punctuation in it."""
-import hashlib
-import shutil
-from pathlib import Path
-
+from helpers import copy_example, record
 from relay import Relay
-
-
-def record(key):
-    return Path(f"night/sent/{hashlib.sha256(key.encode()).hexdigest()}.json")
-
 
 relay = Relay()
 relay.replies = {"EHLO": "250-ok\r\n250 SMTPUTF8"}
 for wrong in "“bo@example.org”", "金，bo@example.org", "bo@example.org；":
-    shutil.rmtree("night", ignore_errors=True)
-    shutil.copytree(Path(__file__).parent.parent / "example", "night")
+    copy_example("example", "night")
     assert relay.run("night")[0].returncode == 0
     right = record("bo@example.org")
     record(wrong).write_text(right.read_text().replace("bo@example.org", wrong))

@@ -4,9 +4,9 @@ import itertools
 import shutil
 from pathlib import Path
 
+from helpers import copy_example
 from relay import Relay
 
-project = Path(__file__).parent.parent
 relay = Relay()
 
 
@@ -15,8 +15,7 @@ def run(night, *options):
 
 
 def mail_semester():
-    shutil.rmtree("semester", ignore_errors=True)
-    shutil.copytree(project / "example-semester", "semester", ignore=shutil.ignore_patterns("sent"))
+    copy_example("example-semester", "semester")
     for night in "2027-01-06", "2027-01-07", "2027-01-09":
         assert run(night)[0].returncode == 0
     with open("semester/grants.csv", "a") as grants:
@@ -44,7 +43,7 @@ assert (result.returncode, result.stderr) == (0, ""), result.stderr
 
 # A run's own sent/ is refused, in a semester or alone.
 break_link("semester/2027-01-06/sent")
-shutil.copytree(project / "example", "night", ignore=shutil.ignore_patterns("sent"))
+copy_example("example", "night")
 Path("night/sent").symlink_to("gone")
 for options in ["--dry-run"], []:
     for result, mails in run("2027-01-06", *options), relay.run("night", ["--no-tls", *options]):

@@ -8,6 +8,7 @@ from collections import Counter, defaultdict
 from fractions import Fraction
 from pathlib import Path
 
+from helpers import write_csv
 from relay import Relay
 
 DUSK = 1_799_272_800
@@ -18,11 +19,6 @@ proposals = [f"P{n}" for n in range(300)]
 
 def stamp(second):
     return time.strftime("%Y-%m-%dT%H:%M:%SZ", time.gmtime(DUSK + second))
-
-
-def write(name, header, rows):
-    lines = [header] + [",".join(map(str, row)) for row in rows]
-    Path("night", name).write_text("\n".join(lines) + "\n")
 
 
 closures = [(start, start + rng.randrange(60)) for start in rng.sample(range(40_000), 300)]
@@ -51,13 +47,13 @@ for duration, setup in frames:
     for rank, proposal in enumerate(sorted(exact, key=lambda p: (-(exact[p] % 1), p))):
         charged[proposal] += int(exact[proposal]) + (rank < leftover)
 
-Path("night").mkdir()
 rng.shuffle(exposures)
-write("exposures.csv", "id,start,duration,type,instrument,setup,proposal", exposures)
-write("closures.csv", "start,end,reason", [(stamp(a), stamp(b), "wind") for a, b in closures])
-write("schedule.csv", "proposal,investigator,email,instrument,start,end,allocation",
-      [(proposal, "Zoë", f"pi{n % 100}@example.org", n % 20, stamp(0), stamp(50_000), ALLOCATION)
-       for n, proposal in enumerate(proposals)])
+write_csv("night/exposures.csv", "id,start,duration,type,instrument,setup,proposal", exposures)
+write_csv("night/closures.csv", "start,end,reason",
+          [(stamp(a), stamp(b), "wind") for a, b in closures])
+write_csv("night/schedule.csv", "proposal,investigator,email,instrument,start,end,allocation",
+          [(proposal, "Zoë", f"pi{n % 100}@example.org", n % 20, stamp(0), stamp(50_000),
+            ALLOCATION) for n, proposal in enumerate(proposals)])
 
 relay = Relay()
 result, mails = relay.run("night")

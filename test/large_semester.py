@@ -5,19 +5,13 @@ import random
 import re
 from collections import Counter
 from datetime import date, datetime, timedelta
-from pathlib import Path
 
+from helpers import write_csv
 from relay import Relay
 
 rng = random.Random(1)
 proposals = [f"P{n}" for n in range(300)]
 nights = [date(2027, 2, 1) + timedelta(days) for days in range(184)]
-
-
-def write(name, header, rows):
-    path = Path("semester", name)
-    path.parent.mkdir(parents=True, exist_ok=True)
-    path.write_text("\n".join([header] + [",".join(map(str, row)) for row in rows]) + "\n")
 
 
 def stamp(night, second):
@@ -27,7 +21,7 @@ def stamp(night, second):
 grants = [(p, nights[0], 10_000) for p in proposals]
 grants += [(rng.choice(proposals), rng.choice(nights), rng.randrange(-500, 1000))
            for _ in range(10_000)]
-write("grants.csv", "proposal,date,seconds", grants)
+write_csv("semester/grants.csv", "proposal,date,seconds", grants)
 
 # Each proposal has a setup of its own, so it pays for all of its flats.
 charged = {}
@@ -38,11 +32,12 @@ for night in nights:
     charged[night] = Counter()
     for _, _, duration, *_, proposal in exposures:
         charged[night][proposal] += duration
-    write(f"{night}/exposures.csv", "id,start,duration,type,instrument,setup,proposal", exposures)
-    write(f"{night}/closures.csv", "start,end,reason", [])
-    write(f"{night}/schedule.csv", "proposal,investigator,email,instrument,start,end",
-          [(p, "Zoë", f"pi{int(p[1:]) % 10}@example.org", "CAM", stamp(night, 0),
-            stamp(night, 40_000)) for p in scheduled])
+    write_csv(f"semester/{night}/exposures.csv",
+              "id,start,duration,type,instrument,setup,proposal", exposures)
+    write_csv(f"semester/{night}/closures.csv", "start,end,reason", [])
+    write_csv(f"semester/{night}/schedule.csv", "proposal,investigator,email,instrument,start,end",
+              [(p, "Zoë", f"pi{int(p[1:]) % 10}@example.org", "CAM", stamp(night, 0),
+                stamp(night, 40_000)) for p in scheduled])
 
 
 def left(proposal, night):
@@ -67,5 +62,5 @@ assert mail(nights[100]) == mail(nights[-1]) == []
 
 only_earlier = min(charged[nights[100]].keys() - charged[nights[-1]].keys())
 grants.append((only_earlier, nights[0], 1))
-write("grants.csv", "proposal,date,seconds", grants)
+write_csv("semester/grants.csv", "proposal,date,seconds", grants)
 assert mail(nights[0]) == [str(nights[100])]

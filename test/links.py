@@ -3,10 +3,11 @@
 import shutil
 from pathlib import Path
 
+from helpers import copy_example
 from relay import Relay
 
 relay = Relay()
-shutil.copytree(Path(__file__).parent.parent / "example", "night")
+copy_example("example", "night")
 log = Path("night/closures.csv")
 log.rename("closures.csv")
 log.symlink_to("../closures.csv")

@@ -1,13 +1,13 @@
 #!/usr/bin/env python3
 """Mails the example night through a relay that needs TLS and a login. It needs openssl."""
-import shutil
 import ssl
 import subprocess
 from pathlib import Path
 
+from helpers import copy_example
 from relay import Relay
 
-shutil.copytree(Path(__file__).parent.parent / "example", "night")
+copy_example("example", "night")
 subprocess.run(
     "openssl req -x509 -newkey rsa:2048 -nodes -days 2 -keyout relay.key -out relay.pem"
     " -subj /CN=relay -addext subjectAltName=IP:127.0.0.1".split(), check=True, capture_output=True)

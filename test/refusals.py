@@ -1,18 +1,17 @@
 #!/usr/bin/env python3
 """Has the relay refuse at each step with each kind of code, and reads the warnings."""
-import hashlib
 import itertools
 import re
-import shutil
 from pathlib import Path
 
+from helpers import copy_example, record
 from relay import Relay
 
 STEPS = [["greeting"], ["EHLO", "HELO"], ["MAIL"], ["RCPT"], ["DATA"], ["."]]
 CODES = ["421", "450 4.2.1", "501", "530", "530 5.7.0", "535", "550", "550 5.1.1", "550 5.3.0",
          "550 5.4.1", "552", "554 5.7.1"]
 
-shutil.copytree(Path(__file__).parent.parent / "example", "night")
+copy_example("example", "night")
 relay = Relay()
 
 # Bo's address is mistyped and then corrected, so that each run below has a withdrawal to send.
@@ -23,12 +22,8 @@ assert relay.run("night")[0].returncode == 0
 schedule.write_text(corrected)
 
 
-def record(key):
-    return f"night/sent/{hashlib.sha256(key.encode()).hexdigest()}.json"
-
-
 def offered(warning):
-    return re.findall(r"\S*sent/\S*json", warning)
+    return [Path(path) for path in re.findall(r"\S*sent/\S*json", warning)]
 
 
 for verbs, code in itertools.product(STEPS, CODES):
@@ -57,12 +52,12 @@ assert relay.run("night")[0].returncode == 0
 former, current = record("zoë@müller.de"), record("zoë@xn--mller-kva.de")
 relay.refused = ["zoë@müller.de", "zoë@xn--mller-kva.de"]
 for hello, files in ("250 ok", [former]), ("250-ok\r\n250 SMTPUTF8", [former, current]):
-    Path(former).write_text(
-        Path(record("bo@example.org")).read_text().replace("bo@example.org", "zoë@müller.de"))
+    saved = record("bo@example.org").read_text()
+    former.write_text(saved.replace("bo@example.org", "zoë@müller.de"))
     relay.replies = {"EHLO": hello}
     result, _ = relay.run("night")
     assert (result.returncode, sorted(offered(result.stderr))) == (1, sorted(files)), result.stderr
     for path in files:
-        Path(path).unlink()
+        path.unlink()
     result, mails = relay.run("night")
     assert (result.returncode, mails) == (0, []), result.stderr
