@@ -136,7 +136,7 @@ fn progress(delivery: plan.Delivery, outcome: outbox.Outcome) -> Text {
   var text: Text = match outcome {
     :sent => "{key}: sent\n"
     :up_to_date => "{key}: already sent, and nothing has changed\n"
-    :not_sent(_, _) | :unconfirmed(_) => ""
+    :not_sent(_) | :unconfirmed(_) => ""
   }
 
   if delivery.step is :send(message) and message.version > 1 {
@@ -166,7 +166,8 @@ fn files_of_refused_withdrawals(
   var keys = Set<Text>()
   for at, delivery in deliveries {
     is_withdrawal = delivery.step is :send(message) and message.is_withdrawal()
-    if is_withdrawal and outcomes[at] is :not_sent(_, true) { keys.add(delivery.letter.to.key()) }
+    is_refused = outcomes[at] is :not_sent(refusal) and refusal.cause is :recipient
+    if is_withdrawal and is_refused { keys.add(delivery.letter.to.key()) }
   }
 
   if keys.is_empty() { return Map() }
@@ -181,10 +182,10 @@ fn files_of_refused_withdrawals(
 fn warn_unless_sent(key: Str, outcome: outbox.Outcome, removable: [Text]) {
   match outcome {
     :sent | :up_to_date => {}
-    :not_sent(reason, _) if removable.is_empty() => warn("{key}: not sent: {reason}")
-    :not_sent(reason, _) => {
+    :not_sent(refusal) if removable.is_empty() => warn("{key}: not sent: {refusal.reason}")
+    :not_sent(refusal) => {
       advice = "To give up this withdrawal, remove {removable.join(" and ")}"
-      warn("{key}: not sent: {reason}. {advice}")
+      warn("{key}: not sent: {refusal.reason}. {advice}")
     }
     :unconfirmed(reason) => {
       warn("{key}: may have been sent: {reason}. If it didn't arrive, rerun with --resend {key}")

@@ -7,13 +7,9 @@ import ./history { Sent }
 import ./letters { Letter }
 import ./message { Message }
 import ./plan { Delivery }
-import ./refusals
+import ./refusals { Refusal }
 
-pub type Outcome =
-  | sent
-  | up_to_date
-  | not_sent(reason: Text, is_for_good: Bool)
-  | unconfirmed(reason: Text)
+pub type Outcome = sent | up_to_date | not_sent(Refusal) | unconfirmed(reason: Text)
 
 pub unique type Outbox {
   relay: mail.Relay,
@@ -21,7 +17,7 @@ pub unique type Outbox {
   folder: Path,
   use_tls: Bool,
   // Once the relay itself is at fault, more tries would only wait, or get the login locked.
-  relay_fault: Text? = none,
+  relay_fault: Refusal? = none,
 }
 
 // The library's own messages are for a programmer, and some advise what this command refuses.
@@ -72,7 +68,7 @@ pub fn Outbox.deliver(edit self, delivery: Delivery) -> Outcome {
   claim (result is :up_to_date) == (delivery.step is :up_to_date)
 
   // Nor is a message that may have gone reported as not sent.
-  claim if result is :not_sent(_, _) {
+  claim if result is :not_sent(_) {
     mail.try_send_smtp_if never returned :done(_) | :outcome_unknown(_)
   }
 
@@ -108,7 +104,7 @@ pub fn Outbox.deliver(edit self, delivery: Delivery) -> Outcome {
   }
 
   // A message that wasn't sent isn't left on record, unless the disk fails.
-  claim result is not :not_sent(_, _) or history.save never called or history.restore called
+  claim result is not :not_sent(_) or history.save never called or history.restore called
 
   match delivery.step {
     :up_to_date => :up_to_date
@@ -118,7 +114,7 @@ pub fn Outbox.deliver(edit self, delivery: Delivery) -> Outcome {
 }
 
 fn Outbox.send(edit self, letter: Letter, message: Message, earlier: Sent?) -> Outcome {
-  if @relay_fault is some(reason) { return :not_sent(reason, false) }
+  if @relay_fault is some(refusal) { return :not_sent(refusal) }
 
   record = Sent.unconfirmed(letter.to, message, earlier)
   var is_marked = false, disk_fault: Text? = none
@@ -132,7 +128,6 @@ fn Outbox.send(edit self, letter: Letter, message: Message, earlier: Sent?) -> O
     true
   })
 
-  if verdict is :busy(e) { @relay_fault = refusals.explain("{e}", @sender, @use_tls) }
   match verdict {
     :done(_) => {
       history.save(@folder, Sent { to: letter.to, message, is_confirmed: true }) catch e {
@@ -142,17 +137,17 @@ fn Outbox.send(edit self, letter: Letter, message: Message, earlier: Sent?) -> O
       :sent
     }
     :outcome_unknown(e) => :unconfirmed("{e}")
-    :retry(refusal) | :busy(refusal) | :give_up(refusal, _) => {
-      reason = disk_fault else refusals.explain("{refusal}", @sender, @use_tls)
-      is_for_good = refusals.is_for_good(verdict, @sender)
+    :retry(e) | :busy(e) | :give_up(e, _) => {
+      var refusal = refusals.diagnose(verdict, "{e}", @sender, @use_tls)
+      if verdict is :busy(_) { @relay_fault = refusal }
+      if disk_fault is some(reason) { refusal.reason = reason }
       if is_marked {
-        history.restore(@folder, letter.to, earlier) catch e {
-          doubt = "a rerun may take it for unconfirmed: {e.unquoted()}"
-          return :not_sent("{reason}, and {doubt}", is_for_good)
+        history.restore(@folder, letter.to, earlier) catch fault {
+          refusal.reason.add(", and a rerun may take it for unconfirmed: {fault.unquoted()}")
         }
       }
 
-      :not_sent(reason, is_for_good)
+      :not_sent(refusal)
     }
   }
 }
