@@ -62,16 +62,16 @@ pub fn load(folder: Path) -> Map<Text, Sent> {
   records
 }
 
-// Returns the names of the files in sent/ for each of these keys. A record that an earlier release
+// Returns the paths of the files in sent/ for each of these keys. A record that an earlier release
 // named stays beside any that replaced it, and would count again if just that one were removed.
-pub fn files_of(folder: Path, keys: Set<Text>) -> Map<Text, List<Text>> {
-  var files = Map<Text, List<Text>>()
+pub fn paths_of(folder: Path, keys: Set<Text>) -> Map<Text, List<Text>> {
+  var paths = Map<Text, List<Text>>()
   for name in record_names(folder) {
     key = read_record(folder, name).to.key()
-    if keys.has(key) { files.get_or_insert(key, []).push(name) }
+    if keys.has(key) { paths.get_or_insert(key, []).push("{path_of(folder, name)}") }
   }
 
-  files
+  paths
 }
 
 fn record_names(folder: Path) -> List<Text> {
@@ -83,14 +83,14 @@ fn record_names(folder: Path) -> List<Text> {
 }
 
 fn read_record(folder: Path, name: Str) -> Sent {
-  json.decode_saved<Sent>(io.read("{folder}/sent/{name}")) catch json.Error(e) {
+  json.decode_saved<Sent>(io.read(path_of(folder, name))) catch json.Error(e) {
     fail Damaged { name, reason: "{e}" }
   }
 }
 
 pub fn save(folder: Path, sent: Sent) {
   io.make_folders("{folder}/sent")
-  io.save("{folder}/sent/{file_name(sent.to.key())}", json.encode(sent))
+  io.save(path_of(folder, file_name(sent.to.key())), json.encode(sent))
 }
 
 // Puts back the record from before a message that's known not to have gone.
@@ -98,9 +98,11 @@ pub fn restore(folder: Path, to: Email, earlier: Sent?) {
   if earlier is some(sent) {
     save(folder, sent)
   } else {
-    io.remove("{folder}/sent/{file_name(to.key())}")
+    io.remove(path_of(folder, file_name(to.key())))
   }
 }
+
+fn path_of(folder: Path, name: Str) -> Path { "{folder}/sent/{name}" }
 
 // An address may have a slash, or be too long for a file's name.
 fn file_name(key: Str) -> Text { "{codec.hex(sha256.sha256(key))}.json" }

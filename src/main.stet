@@ -6,11 +6,11 @@ import io
 import time
 import ./dates
 import ./email { Email, Entered }
-import ./history
 import ./inputs { BadInput, read_history, read_night }
 import ./ledger { Ledger }
 import ./night { Night }
 import ./outbox { Outbox }
+import ./output
 import ./plan
 import ./report
 import ./semester { Semester }
@@ -67,18 +67,9 @@ fn lock(folder: Path) -> io.Lock {
   io.lock("{folder}/") catch e { fail BadInput { message: "{e.unquoted()}" } }
 }
 
-fn previewed(delivery: plan.Delivery) -> Text {
-  key = delivery.letter.to.key()
-  match delivery.step {
-    :send(message) => "To: {key}\n{message.text()}"
-    :up_to_date => "{key}: already sent, and nothing has changed"
-    :in_doubt => "{key}: may have been sent, and nothing has changed"
-  }
-}
-
 // Returns the exit code.
 fn preview(deliveries: [plan.Delivery]) -> u8 {
-  if print(deliveries.map(delivery => "{previewed(delivery)}\n").join("")) { 0 } else { 3 }
+  if output.print(output.preview(deliveries)) { 0 } else { 3 }
 }
 
 // Returns the exit code.
@@ -97,7 +88,7 @@ fn report_in_semester(options: Options) -> u8 {
     send_reports(options, folder, deliveries, tables.summary(settled, so_far))
   }
 
-  for warning in semester.check_later_nights(options.night) { warn(warning) }
+  for warning in semester.check_later_nights(options.night) { output.warn(warning) }
   exit_code
 }
 
@@ -115,85 +106,13 @@ fn send_reports(
   outcomes = deliveries.map(delivery => outgoing.deliver(delivery))
 
   // Nothing is printed sooner, so that a slow reader can't hold up the mail.
-  var output = "{report.text(summary)}\n"
-  for at, delivery in deliveries { output.add(progress(delivery, outcomes[at])) }
-  is_printed = print(output)
+  is_printed = output.print(output.results(summary, deliveries, outcomes))
 
   // These come last, so that a long summary doesn't scroll them away.
-  removable = files_of_refused_withdrawals(folder, deliveries, outcomes)
-  for at, delivery in deliveries {
-    key = delivery.letter.to.key()
-    paths = (copy removable.get(key) else []).map(name => "{folder}/sent/{name}")
-    warn_unless_sent(key, outcomes[at], paths)
-  }
-
+  output.warn_of_unsent(folder, deliveries, outcomes)
   if outcomes.any(outcome => outcome is not :sent | :up_to_date) { return 1 }
   if is_printed { 0 } else { 3 }
 }
-
-fn progress(delivery: plan.Delivery, outcome: outbox.Outcome) -> Text {
-  key = delivery.letter.to.key()
-  var text: Text = match outcome {
-    :sent => "{key}: sent\n"
-    :up_to_date => "{key}: already sent, and nothing has changed\n"
-    :not_sent(_) | :unconfirmed(_) => ""
-  }
-
-  if delivery.step is :send(message) and message.version > 1 {
-    text.add("  What changed for {key}:\n{message.change_list()}")
-  }
-
-  text
-}
-
-// Returns false if the text was lost. A reader that stops early, as `head` does, has lost nothing.
-fn print(text: Str, what: Str = "summary") -> Bool {
-  io.write_stdout(text) catch e {
-    if e.reason is :closed { return true }
-    warn("the {what} wasn't printed: {e.unquoted()}")
-    return false
-  }
-
-  true
-}
-
-// Returns the files in sent/ for each address whose withdrawal the relay has refused for good.
-fn files_of_refused_withdrawals(
-  folder: Path,
-  deliveries: [plan.Delivery],
-  outcomes: [outbox.Outcome],
-) -> Map<Text, List<Text>> {
-  var keys = Set<Text>()
-  for at, delivery in deliveries {
-    is_withdrawal = delivery.step is :send(message) and message.is_withdrawal()
-    is_refused = outcomes[at] is :not_sent(refusal) and refusal.cause is :recipient
-    if is_withdrawal and is_refused { keys.add(delivery.letter.to.key()) }
-  }
-
-  if keys.is_empty() { return Map() }
-
-  // The folder is read again, since putting a record back may have added a file.
-  history.files_of(folder, keys) catch _ {
-    warn("sent/ couldn't be read again, to find the files of the withdrawals that were refused")
-    Map()
-  }
-}
-
-fn warn_unless_sent(key: Str, outcome: outbox.Outcome, removable: [Text]) {
-  match outcome {
-    :sent | :up_to_date => {}
-    :not_sent(refusal) if removable.is_empty() => warn("{key}: not sent: {refusal.reason}")
-    :not_sent(refusal) => {
-      advice = "To give up this withdrawal, remove {removable.join(" and ")}"
-      warn("{key}: not sent: {refusal.reason}. {advice}")
-    }
-    :unconfirmed(reason) => {
-      warn("{key}: may have been sent: {reason}. If it didn't arrive, rerun with --resend {key}")
-    }
-  }
-}
-
-fn warn(text: Str) { io.print_error("night-report: {text}") }
 
 fn run(options: Options) -> u8 {
   // A dry run sends nothing and records nothing.
@@ -232,11 +151,11 @@ fn run(options: Options) -> u8 {
 fn main() -> u8 {
   options = cli.read<Options>("night-report", prints_help: false) catch e {
     if e.reason is not :help { return cli.report(e) }
-    return if print(e.help.map(line => "{line}\n").join(""), "help") { 0 } else { 3 }
+    return if output.print(e.help.map(line => "{line}\n").join(""), "help") { 0 } else { 3 }
   }
 
   run(options) catch e {
-    warn(e.message)
+    output.warn(e.message)
     2
   }
 }
