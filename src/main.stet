@@ -6,13 +6,13 @@ import io
 import time
 import ./dates
 import ./email { Email, Entered }
+import ./history { Sent }
 import ./inputs { BadInput, read_history, read_night }
 import ./ledger { Ledger }
 import ./night { Night }
 import ./outbox { Outbox }
 import ./output
-import ./plan
-import ./report
+import ./plan { Delivery }
 import ./semester { Semester }
 import ./tables
 
@@ -38,83 +38,29 @@ Options is cli.Cli {
   resend as "--resend ADDRESS"
 }
 
-// `folder` is the night's own.
-fn plan_deliveries(
-  options: Options,
-  folder: Path,
-  settled: Night,
-  ledger: Ledger? = none,
-) -> List<plan.Delivery> {
-  proved require if ledger is some(kept) {
-    kept.agrees_with(settled, options.night) and kept.has_nothing_after(options.night)
-  }
-
-  records = read_history(folder, options.night) catch e {
-    fail if options.semester { semester.in_subfolder(options.night, e.message) } else { e }
-  }
-
-  dates.check(settled, options.night) catch e { fail BadInput { message: e.message } }
-  for email in options.resend {
-    if not records.has(email.key()) {
-      fail BadInput { message: "--resend: nothing was sent to {email}" }
-    }
-  }
-
-  plan.deliveries(options.night, settled, ledger, options.director.email, records, options.resend)
+// README.md says what each code means. `cli.report` uses 2 for a mistake too.
+table Exit     | code: u8 {
+  done         | 0
+  not_all_sent | 1
+  mistake      | 2
+  output_lost  | 3
 }
 
-fn lock(folder: Path) -> io.Lock {
-  io.lock("{folder}/") catch e { fail BadInput { message: "{e.unquoted()}" } }
-}
-
-// Returns the exit code.
-fn preview(deliveries: [plan.Delivery]) -> u8 {
-  if output.print(output.preview(deliveries)) { 0 } else { 3 }
-}
-
-// Returns the exit code.
-fn report_in_semester(options: Options) -> u8 {
-  _turn = lock(options.folder.path())
-  (semester, settled) = Semester.read(options.folder.path(), options.night)
-
-  // This keeps out a run that was given just the subfolder.
-  folder = semester.folder_of(options.night)
-  _lock = lock(folder)
-  so_far = semester.ledger.up_to(options.night)
-  deliveries = plan_deliveries(options, folder, settled, so_far)
-  exit_code: u8 = if options.dry_run {
-    preview(deliveries)
-  } else {
-    send_reports(options, folder, deliveries, tables.summary(settled, so_far))
+fn main() -> u8 {
+  options = cli.read<Options>("night-report", prints_help: false) catch e {
+    if e.reason is not :help { return cli.report(e) }
+    return print(e.help.map(line => "{line}\n").join(""), "help").code
   }
 
-  for warning in semester.check_later_nights(options.night) { output.warn(warning) }
-  exit_code
-}
-
-// Returns the exit code.
-fn send_reports(
-  options: Options,
-  folder: Path,
-  deliveries: [plan.Delivery],
-  summary: report.Report,
-) -> u8 {
-  var outgoing = Outbox(folder, options.from.email, not options.no_tls) catch e {
-    fail BadInput { message: e.advice }
+  exit = run(options) catch e {
+    output.warn(e.message)
+    Exit.mistake
   }
 
-  outcomes = deliveries.map(delivery => outgoing.deliver(delivery))
-
-  // Nothing is printed sooner, so that a slow reader can't hold up the mail.
-  is_printed = output.print(output.results(summary, deliveries, outcomes))
-
-  // These come last, so that a long summary doesn't scroll them away.
-  output.warn_of_unsent(folder, deliveries, outcomes)
-  if outcomes.any(outcome => outcome is not :sent | :up_to_date) { return 1 }
-  if is_printed { 0 } else { 3 }
+  exit.code
 }
 
-fn run(options: Options) -> u8 {
+fn run(options: Options) -> Exit {
   // A dry run sends nothing and records nothing.
   claim if options.dry_run { Outbox.deliver never called }
   claim never uses network except [Outbox.deliver]
@@ -135,27 +81,85 @@ fn run(options: Options) -> u8 {
   // Any other print ends the program if its output is lost, with no warnings and the wrong code.
   claim never uses Console except [io.write_stdout]
 
-  if options.semester { return report_in_semester(options) }
-
-  folder = options.folder.path()
-  if options.dry_run {
-    return preview(plan_deliveries(options, folder, read_night(folder)))
-  }
-
-  // The logs are read under the lock too, so that a run with old ones can't undo a correction.
-  _lock = lock(folder)
-  settled = read_night(folder)
-  send_reports(options, folder, plan_deliveries(options, folder, settled), tables.summary(settled))
+  if options.semester { report_in_semester(options) } else { report_alone(options) }
 }
 
-fn main() -> u8 {
-  options = cli.read<Options>("night-report", prints_help: false) catch e {
-    if e.reason is not :help { return cli.report(e) }
-    return if output.print(e.help.map(line => "{line}\n").join(""), "help") { 0 } else { 3 }
+fn report_alone(options: Options) -> Exit {
+  folder = options.folder.path()
+
+  // The logs are read under the lock too, so that a run with old ones can't undo a correction. A
+  // dry run can undo nothing, so it doesn't wait.
+  _lock: io.Lock? = if options.dry_run { none } else { lock(folder) }
+  settled = read_night(folder)
+  records = read_history(folder, options.night)
+
+  // This comes after sent/, whose date says more plainly that --night is mistyped.
+  dates.check(settled, options.night) catch e { fail BadInput { message: e.message } }
+  report_night(options, folder, settled, records, ledger: none)
+}
+
+fn report_in_semester(options: Options) -> Exit {
+  // Even a dry run waits, since the nights that it names for a rerun depend on what others mail.
+  _turn = lock(options.folder.path())
+
+  // This checks the times of each night that it charges, including this one.
+  (semester, settled) = Semester.read(options.folder.path(), options.night)
+
+  // This keeps out a run that was given just the subfolder.
+  folder = semester.folder_of(options.night)
+  _lock = lock(folder)
+  records = semester.read_history(options.night)
+  exit = report_night(options, folder, settled, records, semester.ledger.up_to(options.night))
+
+  for warning in semester.check_later_nights(options.night) { output.warn(warning) }
+  exit
+}
+
+fn lock(folder: Path) -> io.Lock {
+  io.lock("{folder}/") catch e { fail BadInput { message: "{e.unquoted()}" } }
+}
+
+// Plans the night's messages, and then previews or sends them. `folder` is the night's own, and
+// only a night in a semester has a `ledger`.
+fn report_night(
+  options: Options,
+  folder: Path,
+  settled: Night,
+  records: Map<Text, Sent>,
+  ledger: Ledger?,
+) -> Exit {
+  proved require dates.is_within_limits(settled, options.night)
+  proved require if ledger is some(kept) {
+    kept.agrees_with(settled, options.night) and kept.has_nothing_after(options.night)
   }
 
-  run(options) catch e {
-    output.warn(e.message)
-    2
+  for email in options.resend {
+    if not records.has(email.key()) {
+      fail BadInput { message: "--resend: nothing was sent to {email}" }
+    }
   }
+
+  deliveries =
+    plan.deliveries(options.night, settled, ledger, options.director.email, records, options.resend)
+  if options.dry_run { return print(output.preview(deliveries)) }
+
+  // Nothing is printed until the mail has gone, so that a slow reader can't hold it up.
+  outcomes = send(options, folder, deliveries)
+  exit = print(output.results(tables.summary(settled, ledger), deliveries, outcomes))
+
+  // These come last, so that a long summary doesn't scroll them away.
+  output.warn_of_unsent(folder, deliveries, outcomes)
+  if outcomes.all(outcome => outcome is :sent | :up_to_date) { exit } else { :not_all_sent }
+}
+
+fn send(options: Options, folder: Path, deliveries: [Delivery]) -> List<outbox.Outcome> {
+  var outgoing = Outbox(folder, options.from.email, not options.no_tls) catch e {
+    fail BadInput { message: e.advice }
+  }
+
+  deliveries.map(delivery => outgoing.deliver(delivery))
+}
+
+fn print(text: Str, what: Str = "summary") -> Exit {
+  if output.print(text, what) { :done } else { :output_lost }
 }

@@ -6,7 +6,7 @@ import ./plan { Delivery }
 import ./report { Report }
 
 // Returns false if the text was lost. A reader that stops early, as `head` does, has lost nothing.
-pub fn print(text: Str, what: Str = "summary") -> Bool {
+pub fn print(text: Str, what: Str) -> Bool {
   io.write_stdout(text) catch e {
     if e.reason is :closed { return true }
     warn("the {what} wasn't printed: {e.unquoted()}")

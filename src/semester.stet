@@ -2,6 +2,7 @@
 import io
 import time { Date }
 import ./dates
+import ./history { Sent }
 import ./inputs { BadInput }
 import ./ledger { Ledger }
 import ./night { Night }
@@ -18,6 +19,7 @@ pub type Semester {
 // Charges each night up to and including that of `date`, and returns that one too.
 pub fn Semester.read(folder: Path, date: Date) -> (Semester, Night) {
   claim if succeeds { result.0.ledger.agrees_with(result.1, date) }
+  claim if succeeds { dates.is_within_limits(result.1, date) }
 
   ledger = Ledger(inputs.read_grants(folder))
   var semester = Semester { folder, nights: list_nights(folder), ledger }
@@ -37,8 +39,12 @@ pub fn Semester.read(folder: Path, date: Date) -> (Semester, Night) {
 
 pub fn Semester.folder_of(self, date: Date) -> Path { "{@folder}/{date.text()}" }
 
+pub fn Semester.read_history(self, date: Date) -> Map<Text, Sent> {
+  inputs.read_history(@folder_of(date), date) catch e { fail in_subfolder(date, e.message) }
+}
+
 // Says which night a mistake is in.
-pub fn in_subfolder(date: Date, message: Str) -> BadInput {
+fn in_subfolder(date: Date, message: Str) -> BadInput {
   BadInput { message: "subfolder {date}: {message}" }
 }
 
@@ -96,11 +102,8 @@ pub fn Semester.check_later_nights(take self, date: Date) -> List<Text> {
 }
 
 fn Semester.mailed_on(self, night: Date) -> List<Mailed> {
-  records = inputs.read_history(@folder_of(night), night) catch e {
-    fail in_subfolder(night, e.message)
-  }
-
-  records.values()
+  @read_history(night)
+    .values()
     .flat_map(sent => tables.remaining_allocations(sent.message.report))
     .map(((proposal, remaining)) => Mailed { night, proposal, remaining })
 }
