@@ -3,6 +3,7 @@ import ./email { Email }
 import ./ledger { Ledger }
 import ./night { Account, Night }
 import ./report { Report }
+import ./summary
 import ./tables
 
 pub data Letter { name: Text, to: Email, is_for_director: Bool = false, proposals: List<Text> = [] }
@@ -113,12 +114,12 @@ pub fn Letter.report(self, night: Night, ledger: Ledger? = none) -> Report {
     if @proposals.has(account.id) { tables.reports_on(result, night, ledger, account) }
   }
 
-  claim if @is_for_director { tables.summarizes(result, night, ledger) }
+  claim if @is_for_director { summary.summarizes(result, night, ledger) }
 
   // It has nothing else.
   claim every title, _ in result { @may_have(title, ledger) }
 
-  var contents: Report = if @is_for_director { tables.summary(night, ledger) } else { Map() }
+  var contents: Report = if @is_for_director { summary.for_night(night, ledger) } else { Map() }
   for at, account in night.accounts {
     invariant every i in 0..at {
       if @proposals.has(night.accounts[i].id) {
@@ -126,7 +127,7 @@ pub fn Letter.report(self, night: Night, ledger: Ledger? = none) -> Report {
       }
     }
 
-    invariant if @is_for_director { tables.summarizes(contents, night, ledger) }
+    invariant if @is_for_director { summary.summarizes(contents, night, ledger) }
 
     // No table is added that its reader may not have.
     invariant every title, _ in contents { @may_have(title, ledger) }
@@ -148,7 +149,7 @@ pub fn Letter.report(self, night: Night, ledger: Ledger? = none) -> Report {
 }
 
 spec fn Letter.may_have(self, title: Str, ledger: Ledger?) -> Bool {
-  (@is_for_director and tables.is_summary_title(title, ledger))
+  (@is_for_director and summary.is_summary_title(title, ledger))
     or any id in @proposals { tables.is_title_for(title, id, ledger) }
 }
 

@@ -10,7 +10,7 @@ import ./helpers {
 import ./night
 import ./report
 import ./schedule
-import ./tables
+import ./summary
 
 test "a mistake in a log is reported with its file and line" with scenarios {
   with_night(() => {
@@ -97,6 +97,6 @@ test "a damaged log is refused or reported, without a crash or a hang" (
     proposals = schedule.parse(texts[0]) catch _ { return 0 }
     taken = exposures.parse(texts[1], proposals) catch _ { return 0 }
     closed = closures.parse(texts[2]) catch _ { return 0 }
-    report.text(tables.summary(night.settle(proposals, taken, closed))).size
+    report.text(summary.for_night(night.settle(proposals, taken, closed))).size
   })
 }

@@ -14,7 +14,7 @@ import ./outbox { Outbox }
 import ./output
 import ./plan { Delivery }
 import ./semester { Semester }
-import ./tables
+import ./summary
 
 // Mails each investigator what their proposals got from a night, through the relay whose HOST:PORT
 // is in SMTP. If the relay needs a login, set SMTP_LOGIN to user:password@HOST. Each address in the
@@ -145,7 +145,7 @@ fn report_night(
 
   // Nothing is printed until the mail has gone, so that a slow reader can't hold it up.
   outcomes = send(options, folder, deliveries)
-  exit = print(output.results(tables.summary(settled, ledger), deliveries, outcomes))
+  exit = print(output.results(summary.for_night(settled, ledger), deliveries, outcomes))
 
   // These come last, so that a long summary doesn't scroll them away.
   output.warn_of_unsent(folder, deliveries, outcomes)

@@ -9,6 +9,7 @@ import ./letters { Letter }
 import ./message { Message, OlderChanges }
 import ./night { Night }
 import ./report { Report }
+import ./summary
 import ./tables
 
 // With `in_doubt`, the same report was sent before, and the relay never said that it had it.
@@ -165,7 +166,7 @@ spec fn is_complete(
   ledger: Ledger?,
   director: Email,
 ) -> Bool {
-  (reader.key() != director.key() or tables.summarizes(contents, night, ledger))
+  (reader.key() != director.key() or summary.summarizes(contents, night, ledger))
     and every account in night.accounts {
       if account.proposal.goes_to(reader.key()) {
         tables.reports_on(contents, night, ledger, account)
@@ -180,7 +181,7 @@ spec fn may_read(
   ledger: Ledger?,
   director: Email,
 ) -> Bool {
-  (reader.key() == director.key() and tables.is_summary_title(title, ledger))
+  (reader.key() == director.key() and summary.is_summary_title(title, ledger))
     or any account in night.accounts {
       account.proposal.goes_to(reader.key()) and tables.is_title_for(title, account.id, ledger)
     }

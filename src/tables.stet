@@ -6,16 +6,17 @@ import ./ledger { Figures, Ledger, granted, used }
 import ./night { Account, Night }
 import ./report { Report, Table }
 import ./spans { format_instant }
+import ./summary { is_summary_title, summarizes }
 
 // Whether the row with this name has `amount` as its figure, counting its cells from 0.
-spec fn has_figure(table: Table, row: Str, cell: Int, amount: Int) -> Bool {
+pub spec fn has_figure(table: Table, row: Str, cell: Int, amount: Int) -> Bool {
   table.rows.get(row) is some(cells)
     and 0 <= cell < cells.size
     and cells[cell].bytes == signed_decimal(amount)
 }
 
 // An exposure is classed as lost only if the dome was closed for all of it.
-spec fn shows_exposure(table: Table, seen: Observation) -> Bool {
+pub spec fn shows_exposure(table: Table, seen: Observation) -> Bool {
   class = if seen.lost > 0 and seen.science == 0 { "lost" } else { "science" }
   table.rows.get(seen.exposure.id) is some(cells)
     and cells.size > 3
@@ -24,55 +25,8 @@ spec fn shows_exposure(table: Table, seen: Observation) -> Bool {
     and has_figure(table, seen.exposure.id, 5, seen.lost)
 }
 
-spec fn shows_night_totals(table: Table, night: Night) -> Bool {
-  has_figure(table, "Science", 0, night.accounts.sum(account => account.science))
-    and has_figure(
-      table,
-      "Calibration charged to proposals",
-      0,
-      night.accounts.sum(account => account.calibration),
-    )
-    and has_figure(
-      table,
-      "Calibration charged to the observatory",
-      0,
-      night.frames.sum(frame => frame.observatory),
-    )
-    and has_figure(
-      table,
-      "Exposure time lost to weather",
-      0,
-      night.observations.sum(seen => seen.lost),
-    )
-    and has_figure(table, "Dome closed", 0, night.closed_seconds)
-}
-
-spec fn lists_proposals(table: Table, night: Night) -> Bool {
-  every account in night.accounts {
-    has_figure(table, account.id, 2, account.science)
-      and has_figure(table, account.id, 3, account.calibration)
-      and has_figure(table, account.id, 4, account.weather)
-      and has_figure(
-        table,
-        account.id,
-        5,
-        account.proposal.allocation - account.science - account.calibration,
-      )
-  }
-}
-
-spec fn lists_all_exposures(table: Table, night: Night) -> Bool {
-  every seen in night.observations { shows_exposure(table, seen) }
-}
-
-spec fn lists_all_calibrations(table: Table, night: Night) -> Bool {
-  every frame in night.frames {
-    has_figure(table, frame.exposure.id, 4, frame.exposure.span.seconds())
-  }
-}
-
 // The row with this name has the proposal's seconds on the dates for which `counts` is true.
-spec fn shows_seconds(
+pub spec fn shows_seconds(
   table: Table,
   row: Str,
   ledger: Ledger,
@@ -83,140 +37,6 @@ spec fn shows_seconds(
     and has_figure(table, row, 1, used(ledger.charges, id, counts, charge => charge.science))
     and has_figure(table, row, 2, used(ledger.charges, id, counts, charge => charge.calibration))
     and has_figure(table, row, 3, used(ledger.charges, id, counts, charge => charge.weather))
-}
-
-// There's a row for each proposal that has a grant, and no other.
-spec fn lists_semester_totals(table: Table, ledger: Ledger) -> Bool {
-  (every grant in ledger.grants {
-    shows_seconds(table, grant.proposal, ledger, grant.proposal, _ => true)
-      and has_figure(table, grant.proposal, 4, ledger.left(grant.proposal, _ => true))
-  })
-    and every row, _ in table.rows {
-      any grant in ledger.grants { grant.proposal == row }
-    }
-}
-
-pub spec fn summarizes(contents: Report, night: Night, ledger: Ledger?) -> Bool {
-  contents.get("The whole night") is some(whole)
-    and shows_night_totals(whole, night)
-    and contents.get("Proposals, in seconds") is some(charged)
-    and lists_proposals(charged, night)
-    and (if ledger is some(kept) {
-      contents.get("The semester so far, in seconds") is some(so_far)
-        and lists_semester_totals(so_far, kept)
-    })
-    and contents.has("Dome closures")
-    and contents.get("All exposures, in seconds") is some(exposed)
-    and lists_all_exposures(exposed, night)
-    and contents.get("All calibrations, in seconds") is some(calibrated)
-    and lists_all_calibrations(calibrated, night)
-}
-
-pub spec fn is_summary_title(title: Str, ledger: Ledger?) -> Bool {
-  title is "The whole night" | "Proposals, in seconds" | "Dome closures"
-      | "All exposures, in seconds" | "All calibrations, in seconds"
-    or (ledger is not none and title == "The semester so far, in seconds")
-}
-
-// Only a night in a semester has a `ledger`, which ends with that night.
-pub fn summary(night: Night, ledger: Ledger? = none) -> Report {
-  claim summarizes(result, night, ledger)
-  claim every title, _ in result { is_summary_title(title, ledger) }
-
-  var contents: Report = Map()
-  contents["The whole night"] = night_totals(night)
-  contents["Proposals, in seconds"] = proposals(night)
-  if ledger is some(kept) {
-    contents["The semester so far, in seconds"] = semester_totals(kept)
-  }
-
-  contents["Dome closures"] = closures(night)
-  contents["All exposures, in seconds"] = all_exposures(night)
-  contents["All calibrations, in seconds"] = all_calibrations(night)
-  contents
-}
-
-fn night_totals(night: Night) -> Table {
-  claim shows_night_totals(result, night)
-
-  totals([
-    ("Science", night.accounts.sum(account => account.science)),
-    ("Calibration charged to proposals", night.accounts.sum(account => account.calibration)),
-    ("Calibration charged to the observatory", night.frames.sum(frame => frame.observatory)),
-    ("Exposure time lost to weather", night.observations.sum(seen => seen.lost)),
-    ("Dome closed", night.closed_seconds),
-  ])
-}
-
-fn proposals(night: Night) -> Table {
-  claim lists_proposals(result, night)
-
-  Table(
-    ["Proposal", "Investigator", "Address", "Science", "Calibration", "Weather", "Remaining"],
-    night.accounts.map(
-      account => (
-        account.id,
-        [
-          account.proposal.investigator,
-          account.proposal.email.key(),
-          "{account.science}",
-          "{account.calibration}",
-          "{account.weather}",
-          "{account.remaining()}",
-        ],
-      )
-    ),
-  )
-}
-
-fn semester_totals(ledger: Ledger) -> Table {
-  claim lists_semester_totals(result, ledger)
-
-  lines = ledger.totals()
-
-  // A repeat would hide a row.
-  prove lines.all_distinct(line => line.0)
-  semester_table("Proposal", lines)
-}
-
-// Closures with the same times share a row, since a row's name has to be its own.
-fn closures(night: Night) -> Table {
-  in_order =
-    night.closures.sorted_by(closure => (closure.span.start, closure.span.end, closure.reason[..]))
-  Table(
-    ["Closed", "Seconds", "Reason"],
-    in_order
-      .group_by(closure => closure.span)
-      .map(
-        (span, same) => (
-          "{format_instant(span.start)} to {format_instant(span.end)}",
-          ["{span.seconds()}", same.map(closure => closure.reason).join(", ")],
-        )
-      ),
-  )
-}
-
-fn all_exposures(night: Night) -> Table {
-  claim lists_all_exposures(result, night)
-
-  Table(
-    ["Exposure", "Start", "Instrument", "Setup", "Class", "Science", "Lost", "Proposal"],
-    night.observations.map(seen => (seen.exposure.id, observation_cells(seen) + [seen.proposal])),
-  )
-}
-
-fn all_calibrations(night: Night) -> Table {
-  claim lists_all_calibrations(result, night)
-
-  Table(
-    ["Frame", "Start", "Instrument", "Setup", "Type", "Duration", "Charged to"],
-    night.frames.map(frame => (frame.exposure.id, frame_cells(frame) + [payers(frame)])),
-  )
-}
-
-fn payers(frame: Frame) -> Text {
-  if frame.shares.is_empty() { return "the observatory" }
-  frame.shares.keys().sorted().map(id => "{id} ({frame.shares[id]})").join(", ")
 }
 
 spec fn shows_totals(table: Table, account: Account) -> Bool {
@@ -382,7 +202,7 @@ fn own_calibrations(night: Night, id: Str) -> Table {
   )
 }
 
-fn totals(amounts: [(Text, i128)]) -> Table {
+pub fn totals(amounts: [(Text, i128)]) -> Table {
   Table(
     ["Time", "Seconds", "H:MM:SS"],
     amounts.map(((name, seconds)) => (name, ["{seconds}", report.hours_minutes_seconds(seconds)])),
@@ -397,7 +217,7 @@ spec fn shows_figures(table: Table, row: Str, figures: Figures) -> Bool {
     and has_figure(table, row, 4, figures.remaining)
 }
 
-fn semester_table(heading: Str, lines: [(Text, Figures)]) -> Table {
+pub fn semester_table(heading: Str, lines: [(Text, Figures)]) -> Table {
   claim if lines.all_distinct(line => line.0) {
     every line in lines { shows_figures(result, line.0, line.1) }
   }
@@ -422,12 +242,12 @@ fn figure_cells(figures: Figures) -> List<Text> {
   ]
 }
 
-fn observation_cells(seen: Observation) -> List<Text> {
+pub fn observation_cells(seen: Observation) -> List<Text> {
   class = if seen.is_lost() { "lost" } else { "science" }
   exposure_cells(seen.exposure) + [class, "{seen.science}", "{seen.lost}"]
 }
 
-fn frame_cells(frame: Frame) -> List<Text> {
+pub fn frame_cells(frame: Frame) -> List<Text> {
   exposure_cells(frame.exposure) + [frame.kind.name, "{frame.exposure.span.seconds()}"]
 }
 
