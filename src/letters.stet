@@ -2,9 +2,10 @@
 import ./email { Email }
 import ./ledger { Ledger }
 import ./night { Account, Night }
+import ./proofs/reports
+import ./proposal_report
 import ./report { Report }
 import ./summary
-import ./tables
 
 pub data Letter { name: Text, to: Email, is_for_director: Bool = false, proposals: List<Text> = [] }
 
@@ -111,7 +112,7 @@ spec fn have_copies(letters: Map<Text, Letter>, before: Map<Text, Letter>, owed:
 pub fn Letter.report(self, night: Night, ledger: Ledger? = none) -> Report {
   // It reports on each of the letter's proposals, however little that one got.
   claim every account in night.accounts {
-    if @proposals.has(account.id) { tables.reports_on(result, night, ledger, account) }
+    if @proposals.has(account.id) { proposal_report.reports_on(result, night, ledger, account) }
   }
 
   claim if @is_for_director { summary.summarizes(result, night, ledger) }
@@ -123,7 +124,7 @@ pub fn Letter.report(self, night: Night, ledger: Ledger? = none) -> Report {
   for at, account in night.accounts {
     invariant every i in 0..at {
       if @proposals.has(night.accounts[i].id) {
-        tables.reports_on(contents, night, ledger, night.accounts[i])
+        proposal_report.reports_on(contents, night, ledger, night.accounts[i])
       }
     }
 
@@ -133,16 +134,16 @@ pub fn Letter.report(self, night: Night, ledger: Ledger? = none) -> Report {
     invariant every title, _ in contents { @may_have(title, ledger) }
 
     if not @proposals.has(account.id) { continue }
-    add_tables(edit contents, tables.for_proposal(night, account, ledger))
+    add_tables(edit contents, proposal_report.for_account(night, account, ledger))
     prove every i in 0..at {
       if @proposals.has(night.accounts[i].id) {
-        tables.reports_on(contents, night, ledger, night.accounts[i])
+        proposal_report.reports_on(contents, night, ledger, night.accounts[i])
       }
     } by {
-      tables.titles_differ(night.accounts[i].id, account.id, ledger)
+      reports.titles_differ(night.accounts[i].id, account.id, ledger)
     }
 
-    proof tables.titles_differ_from_summary(account.id, ledger)
+    proof reports.titles_differ_from_summary(account.id, ledger)
   }
 
   contents
@@ -150,7 +151,7 @@ pub fn Letter.report(self, night: Night, ledger: Ledger? = none) -> Report {
 
 spec fn Letter.may_have(self, title: Str, ledger: Ledger?) -> Bool {
   (@is_for_director and summary.is_summary_title(title, ledger))
-    or any id in @proposals { tables.is_title_for(title, id, ledger) }
+    or any id in @proposals { proposal_report.is_title_for(title, id, ledger) }
 }
 
 fn add_tables(edit contents: Report, more: Report) {

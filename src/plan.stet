@@ -8,9 +8,10 @@ import ./ledger { Ledger }
 import ./letters { Letter }
 import ./message { Message, OlderChanges }
 import ./night { Night }
+import ./proofs/reports
+import ./proposal_report
 import ./report { Report }
 import ./summary
-import ./tables
 
 // With `in_doubt`, the same report was sent before, and the relay never said that it had it.
 pub type Step = send(Message) | up_to_date | in_doubt
@@ -156,7 +157,7 @@ proof fn equal_report_is_for_them(
   require b == a, is_report_for(a, reader, night, ledger, director)
   claim is_report_for(b, reader, night, ledger, director)
 
-  tables.equal_reports_say_the_same(a, b, night, ledger)
+  reports.equal_reports_say_the_same(a, b, night, ledger)
 }
 
 spec fn is_complete(
@@ -169,7 +170,7 @@ spec fn is_complete(
   (reader.key() != director.key() or summary.summarizes(contents, night, ledger))
     and every account in night.accounts {
       if account.proposal.goes_to(reader.key()) {
-        tables.reports_on(contents, night, ledger, account)
+        proposal_report.reports_on(contents, night, ledger, account)
       }
     }
 }
@@ -183,7 +184,8 @@ spec fn may_read(
 ) -> Bool {
   (reader.key() == director.key() and summary.is_summary_title(title, ledger))
     or any account in night.accounts {
-      account.proposal.goes_to(reader.key()) and tables.is_title_for(title, account.id, ledger)
+      account.proposal.goes_to(reader.key())
+        and proposal_report.is_title_for(title, account.id, ledger)
     }
 }
 

@@ -6,8 +6,8 @@ import ./history { Sent }
 import ./inputs { BadInput }
 import ./ledger { Ledger }
 import ./night { Night }
+import ./proposal_report
 import ./reruns { Mailed }
-import ./tables
 
 pub type Semester {
   folder: Path,
@@ -104,7 +104,7 @@ pub fn Semester.check_later_nights(take self, date: Date) -> List<Text> {
 fn Semester.mailed_on(self, night: Date) -> List<Mailed> {
   @read_history(night)
     .values()
-    .flat_map(sent => tables.remaining_allocations(sent.message.report))
+    .flat_map(sent => proposal_report.remaining_allocations(sent.message.report))
     .map(((proposal, remaining)) => Mailed { night, proposal, remaining })
 }
 
