@@ -9,6 +9,12 @@ import ./tables {
   frame_cells, has_figure, observation_cells, semester_table, shows_exposure, shows_seconds, totals,
 }
 
+// Old sent/ folders depend on these words, and on the seconds being that row's first cell, since
+// `remaining_allocations` reads their reports. If either changed, a night that was mailed before
+// would never be named for a rerun.
+const time_title_prefix = "Time for "
+const remaining_row = "Remaining allocation"
+
 // It says nothing of other proposals, so a correction to one only shows here if it moves a share.
 pub fn for_account(night: Night, account: Account, ledger: Ledger? = none) -> Report {
   claim reports_on(result, night, ledger, account)
@@ -16,7 +22,7 @@ pub fn for_account(night: Night, account: Account, ledger: Ledger? = none) -> Re
 
   id = account.id
   var contents: Report = Map()
-  contents["Time for {id}"] = account_totals(account)
+  contents["{time_title_prefix}{id}"] = account_totals(account)
   if ledger is some(kept) {
     contents["Semester for {id}, in seconds"] = own_semester(kept, id)
   }
@@ -35,7 +41,7 @@ fn account_totals(account: Account) -> Table {
     ("Share of calibrations", account.calibration),
     ("Total charged", account.charged()),
     ("Lost to weather, not charged", account.weather),
-    ("Remaining allocation", account.remaining()),
+    (remaining_row, account.remaining()),
   ])
 }
 
@@ -71,7 +77,7 @@ fn own_calibrations(night: Night, id: Str) -> Table {
 // Reads back each proposal's remaining allocation from an investigator's report, or a copy.
 pub fn remaining_allocations(contents: Report) -> List<(Text, Text)> {
   contents.filter_map((title, table) => {
-    id = try title.strip_prefix("Time for ")
-    (copy id, try table.rows.get("Remaining allocation")?.first())
+    id = try title.strip_prefix(time_title_prefix)
+    (copy id, try table.rows.get(remaining_row)?.first())
   })
 }
