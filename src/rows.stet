@@ -11,39 +11,49 @@ data Reader { lines: List<Str>, line: Size = 0, row: List<Text> = [] }
 
 data Header { line: Int, names: List<Text> }
 
+// A file whose header has been read, for a caller whose columns depend on that.
+pub type Sheet { header: Header, reader: Reader }
+
 pub type Row { pub readonly line: Int, cells: Map<Text, Text> }
 
-// Returns the cells in `columns`, without the spaces around them. Other columns are ignored,
-// unless they're `unwanted` or `lists`. A column of lists may be left out, and is then all blank.
-pub fn read(text: Str, columns: [Str], unwanted: [Str] = [], lists: [Str] = []) -> List<Row> {
+// Returns the cells in `columns`, without the spaces around them. Other columns are ignored.
+pub fn read(text: Str, columns: [Str]) -> List<Row> { Sheet(text).rows(columns, _ => none) }
+
+pub fn Sheet.new(text: Str) -> Sheet {
   var reader = Reader { lines: text.lines() }
-  var header = Header { line: 1, names: [] }
-  if next_row(edit reader) {
-    names = reader.row.map(name => trim(name).lower_ascii())
-    header = Header { line: reader.line, names }
+  if not next_row(edit reader) {
+    return Sheet { header: Header { line: 1, names: [] }, reader }
   }
 
-  if header.names.first_where(name => unwanted.has(name)) is some(name) {
-    fail BadLine { line: header.line, message: "remove the {name} column" }
-  }
+  names = reader.row.map(name => trim(name).lower_ascii())
+  Sheet { header: Header { line: reader.line, names }, reader }
+}
 
-  present = columns + lists.filter(column => header.names.has(column))
-  positions = present.map(column => header.position(column))
+pub fn Sheet.has_column(self, column: Str) -> Bool { @header.names.has(column) }
+
+pub fn Sheet.header_mistake(self, message: Str) -> BadLine {
+  BadLine { line: @header.line, message }
+}
+
+// This is like `read`. A row that has too many cells is refused, with any advice that `advise` has
+// for it.
+pub fn Sheet.rows(take self, columns: [Str], advise: fn(Row) -> Text?) -> List<Row> {
+  miscounted = "{csv.ErrorKind.wrong_cell_count.message()}"
+  positions = columns.map(column => @position(column))
   var rows = List<Row>()
-  while next_row(edit reader) {
-    var row = Row { line: reader.line, cells: Map() }
-    if reader.row.size != header.names.size {
-      fail row.mistake(header.explain_cell_count(reader.row, lists))
+  while next_row(edit @reader) {
+    var row = Row { line: @reader.line, cells: Map() }
+    if @reader.row.size < @header.names.size { fail row.mistake(miscounted) }
+
+    for at, column in columns { row.cells[column] = trim(@reader.row[positions[at]]) }
+    if @reader.row.size > @header.names.size {
+      fail row.mistake(advise(row).map(advice => "{miscounted}. {advice}") else miscounted)
     }
 
-    for column in lists { row.cells[column] = "" }
-    for at, column in present {
-      cell = trim(reader.row[positions[at]])
+    for column, cell in row.cells {
       if cell.char_list().any(c => c.is_unsafe_to_print()) {
         fail row.mistake("{column} has a control character")
       }
-
-      row.cells[column] = cell
     }
 
     rows.push(row)
@@ -71,6 +81,8 @@ fn split_cells(text: Str, line: Int) -> List<Text> {
     fail BadLine { line, message }
   }
 
+  // This comes second so that the library's own mistakes come first, such as a lone CR outside
+  // quotes. The library takes any other line break as part of a cell.
   for c in text.chars {
     if is_line_break(c) { fail BadLine { line, message: broken } }
   }
@@ -84,28 +96,20 @@ fn is_line_break(c: Char) -> Bool { c is '\n'..='\r' | '\u{85}' | '\u{2028}' | '
 // Unlike unicode.trim, this also removes zero-width spaces.
 fn trim(cell: Str) -> Str { unicode.trim_where(cell, c => "{c}".is_blank()) }
 
-fn Header.position(self, column: Str) -> Size {
-  if @names.count(name => name == column) > 1 {
-    fail BadLine { line: @line, message: "{csv.ErrorKind.duplicate_column.message()}" }
+fn Sheet.position(self, column: Str) -> Size {
+  if @header.names.count(name => name == column) > 1 {
+    fail @header_mistake("{csv.ErrorKind.duplicate_column.message()}")
   }
 
-  @names.find(column)
-    else fail BadLine { line: @line, message: "there's no column called {column}" }
-}
-
-// A comma that isn't quoted splits a list into several cells.
-fn Header.explain_cell_count(self, cells: [Text], lists: [Str]) -> Text {
-  var message = "{csv.ErrorKind.wrong_cell_count.message()}"
-  for at, name in @names {
-    if cells.size > @names.size and lists.has(name) and not cells[at].is_blank() {
-      message.add(". If {name} has a comma, use a semicolon")
-    }
-  }
-
-  message
+  @header.names.find(column) else fail @header_mistake("there's no column called {column}")
 }
 
 pub fn Row.mistake(self, message: Str) -> BadLine { BadLine { line: @line, message } }
+
+// This is false for a column that wasn't read, as it is for a blank cell.
+pub fn Row.is_filled(self, column: Str) -> Bool {
+  @cells.get(column) is some(cell) and not cell.is_empty()
+}
 
 pub fn Row.text_or_blank(self, column: Str) -> Text {
   @cells.get(column) else panic("only the columns that were read are asked for")

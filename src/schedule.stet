@@ -1,6 +1,6 @@
 // The night's schedule, which has a row for each block of time that a proposal was given.
 import ./email { Email, Entered }
-import ./rows { Row }
+import ./rows { Row, Sheet }
 import ./spans { Span }
 
 pub data Block { line: Int, instrument: Text, span: Span }
@@ -23,15 +23,8 @@ pub fn parse(text: Str, allocations: Map<Text, i128>? = none) -> Schedule {
     every id, proposal in result { left.get(id) == proposal.allocation }
   }
 
-  columns: List<Str> = ["proposal", "investigator", "email", "instrument", "start", "end"]
-  written = if allocations is none {
-    rows.read(text, columns + ["allocation"], lists: ["copy_to"])
-  } else {
-    rows.read(text, columns, unwanted: ["allocation"], lists: ["copy_to"])
-  }
-
   var schedule = Map<Text, Proposal>()
-  for row in written {
+  for row in read_rows(text, is_in_semester: allocations is not none) {
     id = row.text("proposal")
     stated = read_proposal(row, id, allocations)
     edit proposal = schedule.get_or_insert(id, stated)
@@ -51,6 +44,25 @@ pub fn parse(text: Str, allocations: Map<Text, i128>? = none) -> Schedule {
   schedule
 }
 
+fn read_rows(text: Str, is_in_semester: Bool) -> List<Row> {
+  sheet = Sheet(text)
+  var columns: List<Str> = ["proposal", "investigator", "email", "instrument", "start", "end"]
+
+  // A semester would ignore this column, while someone might take its figures to count.
+  if not is_in_semester {
+    columns.push("allocation")
+  } else if sheet.has_column("allocation") {
+    fail sheet.header_mistake("remove the allocation column")
+  }
+
+  if sheet.has_column("copy_to") { columns.push("copy_to") }
+
+  // A comma that isn't quoted splits a list of addresses, which gives its row too many cells.
+  sheet.rows(columns, row => {
+    if row.is_filled("copy_to") { "If copy_to has a comma, use a semicolon" } else { none }
+  })
+}
+
 fn read_proposal(row: Row, id: Str, allocations: Map<Text, i128>?) -> Proposal {
   Proposal {
     investigator: row.text("investigator"),
@@ -65,6 +77,7 @@ fn read_proposal(row: Row, id: Str, allocations: Map<Text, i128>?) -> Proposal {
 }
 
 fn read_copy_to(row: Row) -> List<Email> {
+  if not row.is_filled("copy_to") { return [] }
   row.list("copy_to").map(item => {
     Entered.parse(item)?.email
       else fail row.mistake("copy_to must be addresses separated by semicolons")
