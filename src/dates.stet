@@ -38,8 +38,10 @@ data Entry { file: Str, line: Int, span: Span }
 
 fn Entry.place(self) -> Text { "{@file}, line {@line}" }
 
-// A refusal says that the date is `source`.
-pub fn check(night: Night, date: time.Date, source: Str = "--night") {
+// Where a night's date was given, which a refusal says.
+pub type DateSource = night_option | subfolder_name
+
+pub fn check(night: Night, date: time.Date, source: DateSource) {
   claim succeeds == is_within_limits(night, date)
 
   all = entries(night)
@@ -105,7 +107,11 @@ fn exposure_entry(exposure: Exposure) -> Entry {
   Entry { file: "exposures.csv", line: exposure.line, span: exposure.span }
 }
 
-fn outside(entry: Entry, instant: Instant, date: time.Date, source: Str) -> Misdated {
-  limits = "the 48 hours from 00:00 UTC on {source} {date}"
+fn outside(entry: Entry, instant: Instant, date: time.Date, source: DateSource) -> Misdated {
+  limits = match source {
+    :night_option => "the 48 hours from 00:00 UTC on --night {date}"
+    :subfolder_name => "the 48 hours from 00:00 UTC on its date, {date}"
+  }
+
   Misdated { message: "{entry.place()}: {format_instant(instant)} is outside {limits}" }
 }

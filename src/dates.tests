@@ -58,7 +58,7 @@ fn read_logs(logs: [Written]) -> (Night, List<(Instant, Text)>) {
 }
 
 fn mistake_in(settled: Night) -> Text? {
-  check(settled, time.date(Moment.epoch())) catch e { return e.message }
+  check(settled, time.date(Moment.epoch()), :night_option) catch e { return e.message }
   none
 }
 

@@ -54,8 +54,8 @@ pub fn parse(text: Str, schedule: Schedule) -> List<Exposure> {
   exposures.sort_by(exposure => (exposure.span.start, exposure.id[..]))
   if first_overlap(exposures) is some((earlier, later)) {
     fail BadLine {
-      line: lines[later],
-      message: "{later} starts before {earlier} ends, on the same instrument",
+      line: later.line,
+      message: "{later.id} starts before {earlier.id} ends, on the same instrument",
     }
   }
 
@@ -101,8 +101,8 @@ fn read_purpose(row: Row, setup: Setup, schedule: Schedule) -> Purpose {
   :science(id)
 }
 
-// Returns the ids of two exposures that would charge for the same second of one instrument.
-fn first_overlap(by_start: [Exposure]) -> (Text, Text)? {
+// Returns two exposures that would charge for the same second of one instrument.
+fn first_overlap(by_start: [Exposure]) -> (Exposure, Exposure)? {
   claim if result is none { has_no_overlap(by_start) }
 
   var latest = Map<Text, Exposure>()
@@ -115,7 +115,7 @@ fn first_overlap(by_start: [Exposure]) -> (Text, Text)? {
     if exposure.span.seconds() == 0 { continue }
     if latest.get(exposure.setup.instrument) is some(earlier)
         and exposure.span.start < earlier.span.end {
-      return (earlier.id, exposure.id)
+      return (earlier, exposure)
     }
 
     latest[exposure.setup.instrument] = exposure

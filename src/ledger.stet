@@ -66,6 +66,11 @@ pub spec fn Ledger.has_entry(self, id: Str, date: Date) -> Bool {
     or any charge in @charges { charge.proposal == id and charge.date == date }
 }
 
+// The same, for any proposal.
+spec fn Ledger.has_any_entry(self, date: Date) -> Bool {
+  (any grant in @grants { grant.date == date }) or any charge in @charges { charge.date == date }
+}
+
 // Each proposal begins the night with what the ledger gives it, and ends with what the ledger
 // leaves.
 pub spec fn Ledger.agrees_with(self, night: Night, date: Date) -> Bool {
@@ -174,13 +179,13 @@ pub fn Ledger.statement(self, id: Str) -> List<(Date, Figures)> {
   claim every line in result { @is_line(line.1, id, line.0) }
 
   own = @only(id)
-  dates = own.dates_of(id)
-  dates.map(date => (date, own.line_for(id, date)))
+  own.dates().map(date => (date, own.line_for(id, date)))
 }
 
 // This spares each line of a statement from going through the other proposals.
 fn Ledger.only(self, id: Str) -> Ledger {
   claim every date: Date { result.has_entry(id, date) == @has_entry(id, date) }
+  claim every date: Date { result.has_any_entry(date) == @has_entry(id, date) }
   claim every date: Date {
     every figures: Figures {
       result.is_line(figures, id, date) == @is_line(figures, id, date)
@@ -190,16 +195,15 @@ fn Ledger.only(self, id: Str) -> Ledger {
   @filter((proposal, _) => proposal == id)
 }
 
-fn Ledger.dates_of(self, id: Str) -> List<Date> {
+fn Ledger.dates(self) -> List<Date> {
   claim every j, item in result {
     every i in 0..j { result[i] < item }
   }
 
-  claim every date: Date { result.has(date) == @has_entry(id, date) }
+  claim every date: Date { result.has(date) == @has_any_entry(date) }
 
-  own = @filter((proposal, _) => proposal == id)
-  var dates = own.grants.map(grant => grant.date) + own.charges.map(charge => charge.date)
-  prove every date in dates { @has_entry(id, date) }
+  var dates = @grants.map(grant => grant.date) + @charges.map(charge => charge.date)
+  prove every date in dates { @has_any_entry(date) }
   dates.sort()
   dates.dedup()
   dates

@@ -94,7 +94,10 @@ fn report_alone(options: Options) -> Exit {
   records = read_history(folder, options.night)
 
   // This comes after sent/, whose date says more plainly that --night is mistyped.
-  dates.check(settled, options.night) catch e { fail BadInput { message: e.message } }
+  dates.check(settled, options.night, :night_option) catch e {
+    fail BadInput { message: e.message }
+  }
+
   report_night(options, folder, settled, records, ledger: none)
 }
 

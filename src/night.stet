@@ -6,7 +6,7 @@ import ./charges { Frame, Observation }
 import ./closures { Closure }
 import ./exposures { Exposure, is_all_scheduled }
 import ./schedule { Proposal, Schedule }
-import ./spans { ClosedTimes, Span, first_instant, is_inside_any, last_instant }
+import ./spans { ClosedTimes, first_instant, last_instant }
 
 // One proposal's seconds. Those that were lost to weather aren't charged.
 pub data Account { id: Text, proposal: Proposal, science: Int, calibration: Int, weather: Int }

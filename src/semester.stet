@@ -62,7 +62,7 @@ fn Semester.charge(edit self, date: Date) -> Night {
     fail in_subfolder(date, e.message)
   }
 
-  dates.check(settled, date, "its date,") catch e { fail in_subfolder(date, e.message) }
+  dates.check(settled, date, :subfolder_name) catch e { fail in_subfolder(date, e.message) }
   @ending = dates.check_follows(settled, date, @ending) catch e {
     fail in_subfolder(date, e.message)
   }
