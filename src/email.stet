@@ -4,7 +4,7 @@ import unicode
 
 pub type Email { pub readonly address: smtp.Address }
 
-// This takes any address that sent/ may have a record for. For a new one, use Entered.
+// This takes any address that sent/ may have a record for. For a new one, use EnteredEmail.
 pub fn Email.parse(text: Str) -> Email? {
   address = (try smtp.Address.parse_international(text)).with_ascii_domain()
   Email { address }
@@ -33,12 +33,12 @@ pub Email is FromText {
 
 // An address that's given in a schedule, or as the director's or the sender's. Outside ASCII, it
 // has only letters, digits and combining marks.
-pub type Entered { pub readonly email: Email }
+pub type EnteredEmail { pub readonly email: Email }
 
-pub fn Entered.parse(text: Str) -> Entered? {
+pub fn EnteredEmail.parse(text: Str) -> EnteredEmail? {
   // The text is checked as it was typed, since a domain's ASCII form can hide punctuation.
   if not text.char_list().all(c => Int(c) < 128 or is_part_of_a_word(c)) { return none }
-  Entered { email: try Email.parse(text) }
+  EnteredEmail { email: try Email.parse(text) }
 }
 
 fn is_part_of_a_word(c: Char) -> Bool {
@@ -47,13 +47,13 @@ fn is_part_of_a_word(c: Char) -> Bool {
     or unicode.category(c) is :nonspacing_mark | :spacing_mark | :enclosing_mark
 }
 
-pub Entered is Shown {
+pub EnteredEmail is Shown {
   fn text(self) -> Text { "{@email}" }
 }
 
-pub Entered is FromText {
+pub EnteredEmail is FromText {
   misfit = "must be one e-mail address"
-  fn read(text: Str) -> Entered? { Entered.parse(text) }
+  fn read(text: Str) -> EnteredEmail? { EnteredEmail.parse(text) }
 }
 
 test "two spellings of one mailbox have one key" {

@@ -10,7 +10,7 @@ import ./summary
 pub data Letter { name: Text, to: Email, is_for_director: Bool = false, proposals: List<Text> = [] }
 
 // Returns the letters by their addresses' keys. Those that have only copies come last, in order.
-pub fn address(accounts: [Account], director: Email) -> Map<Text, Letter> {
+pub fn by_reader(accounts: [Account], director: Email) -> Map<Text, Letter> {
   // No two letters go to the same person.
   claim every key, letter in result { letter.to.key() == key }
 

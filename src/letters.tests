@@ -8,7 +8,7 @@ const exposures_csv: [u8] = embed "../example/exposures.csv"
 fn texts(director: Str) -> Map<Text, Text> {
   proposals = schedule.parse(schedule_csv.utf8_lossy())
   settled = night.settle(proposals, exposures.parse(exposures_csv.utf8_lossy(), proposals), [])
-  letters = address(settled.accounts, Email.parse(director) else panic("that's an address"))
+  letters = by_reader(settled.accounts, Email.parse(director) else panic("that's an address"))
   Map.of_pairs(letters.map((key, letter) => (key, report.text(letter.report(settled)))))
 }
 
@@ -27,7 +27,7 @@ test "a director who holds a proposal has one letter, with both reports" {
 test "a proposal that got nothing and lost nothing is still reported" {
   settled = night.settle(schedule.parse(schedule_csv.utf8_lossy()), [], [])
   director = Email.parse("dir@example.org") else panic("that's an address")
-  contents = address(settled.accounts, director)["bo@example.org"].report(settled)
+  contents = by_reader(settled.accounts, director)["bo@example.org"].report(settled)
   expect contents.keys()
     == ["Time for P2", "Exposures for P2, in seconds", "Calibrations for P2, in seconds"]
   expect contents["Time for P2"].rows["Remaining allocation"] == ["7200", "2:00:00"]

@@ -5,7 +5,7 @@ import cli
 import io
 import time
 import ./dates
-import ./email { Email, Entered }
+import ./email { Email, EnteredEmail }
 import ./history { Sent }
 import ./inputs { BadInput, read_history, read_night }
 import ./ledger { Ledger }
@@ -20,14 +20,14 @@ import ./summary
 // is in SMTP. If the relay needs a login, set SMTP_LOGIN to user:password@HOST. Each address in the
 // schedule's copy_to column gets a copy of that proposal's report.
 data Options {
-  folder: cli.File,     // holds schedule.csv, exposures.csv and closures.csv
-  semester: Bool,       // keep accounts: FOLDER holds grants.csv, and a subfolder for each night
-  night: time.Date,     // the date on which the night began
-  from: Entered,        // who the messages come from
-  director: Entered,    // who gets the summary of the whole night
-  resend: List<Email>,  // mail this person again, if the relay never confirmed their message
-  dry_run: Bool,        // print each message, and send nothing
-  no_tls: Bool,         // use a relay on this machine that has no TLS
+  folder: cli.File,        // holds schedule.csv, exposures.csv and closures.csv
+  semester: Bool,          // keep accounts: FOLDER holds grants.csv, and a subfolder for each night
+  night: time.Date,        // the date on which the night began
+  from: EnteredEmail,      // who the messages come from
+  director: EnteredEmail,  // who gets the summary of the whole night
+  resend: List<Email>,     // mail this person again, if the relay never confirmed their message
+  dry_run: Bool,           // print each message, and send nothing
+  no_tls: Bool,            // use a relay on this machine that has no TLS
 }
 
 Options is cli.Cli {

@@ -224,7 +224,7 @@ fn recipients(night: Night, director: Email, sent: Map<Text, Sent>) -> List<Lett
     letter.is_for_director == (letter.to.key() == director.key())
   }
 
-  var owed = letters.address(night.accounts, director)
+  var owed = letters.by_reader(night.accounts, director)
   spec current = owed
   for _, record in sent {
     invariant every to, letter in owed { letter.to.key() == to and is_all_for_them(letter, night) }

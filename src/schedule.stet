@@ -1,5 +1,5 @@
 // The night's schedule, which has a row for each block of time that a proposal was given.
-import ./email { Email, Entered }
+import ./email { Email, EnteredEmail }
 import ./rows { Row, Sheet }
 import ./spans { Span }
 
@@ -66,7 +66,7 @@ fn read_rows(text: Str, is_in_semester: Bool) -> List<Row> {
 fn read_proposal(row: Row, id: Str, allocations: Map<Text, i128>?) -> Proposal {
   Proposal {
     investigator: row.text("investigator"),
-    email: Entered.parse(row.text("email"))?.email
+    email: EnteredEmail.parse(row.text("email"))?.email
       else fail row.mistake("email must be one address"),
     allocation: if allocations is some(left) {
       left.get(id) else fail row.mistake("{id} has no grant by this night")
@@ -79,7 +79,7 @@ fn read_proposal(row: Row, id: Str, allocations: Map<Text, i128>?) -> Proposal {
 fn read_copy_to(row: Row) -> List<Email> {
   if not row.is_filled("copy_to") { return [] }
   row.list("copy_to").map(item => {
-    Entered.parse(item)?.email
+    EnteredEmail.parse(item)?.email
       else fail row.mistake("copy_to must be addresses separated by semicolons")
   })
 }
