@@ -51,8 +51,8 @@ pub fn Sheet.rows(take self, columns: [Str], advise: fn(Row) -> Text?) -> List<R
     }
 
     for column, cell in row.cells {
-      if cell.char_list().any(c => c.is_unsafe_to_print()) {
-        fail row.mistake("{column} has a control character")
+      for c in cell.chars {
+        if c.is_unsafe_to_print() { fail row.mistake("{column} has a control character") }
       }
     }
 
