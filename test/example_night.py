@@ -1,9 +1,12 @@
 #!/usr/bin/env python3
-"""Mails the example night with the built program, over a real connection."""
+"""Runs README.md's first command as it's given, and mails the example night over a real connection."""
 from pathlib import Path
 
-from helpers import PROJECT, copy_example
+from helpers import PROJECT, copy_example, run_readme_example
 from relay import Relay
+
+copy_example("example", "example")
+run_readme_example("example")
 
 copy_example("example", "night")
 relay = Relay()

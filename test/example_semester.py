@@ -1,25 +1,15 @@
 #!/usr/bin/env python3
 """Runs README.md's semester as it's given, mails it, and tries links in its folder."""
-import os
-import re
-import subprocess
-import textwrap
 from pathlib import Path
 
-from helpers import PROJECT, copy_example
+from helpers import PROJECT, copy_example, run_readme_example
 from relay import Relay
 
 copy_example("example-semester", "example-semester")
 semester = Path("example-semester")
 
-readme = (PROJECT / "README.md").read_text()
-[arguments] = re.findall(r"^    tmp/main (.*--semester.*)", readme, re.M)
-[table] = re.findall(r"^    Semester for .*?\n\n", readme, re.M | re.S)
-result = subprocess.run([os.environ["PROGRAM"], *arguments.split()], capture_output=True, text=True)
-assert (result.returncode, result.stderr) == (0, ""), result.stderr
-assert result.stdout == (PROJECT / "test/expected/semester_9.txt").read_text(), result.stdout
-assert textwrap.dedent(table) in result.stdout
-assert not list(semester.glob("*/sent"))
+printed = run_readme_example(semester)
+assert printed == (PROJECT / "test/expected/semester_9.txt").read_text(), printed
 
 relay = Relay()
 
